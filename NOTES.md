@@ -1,0 +1,18 @@
+# Notes
+
+## Open questions
+- **Should the gate be recorded?** The spec speaks only of routes between cells. So the outer hedge
+  has to be unbroken, and a plan with a gap in it is refused, since the gap wouldn't come back.
+- **Is a check letter worth carving?** The spec asks for as few letters as possible, so there's none.
+  A missing or extra letter is noticed, but a wrong one may well spell a different maze.
+
+## Rules that must always hold
+1. My inscription decodes to the very same maze, on any machine and with any later version.
+2. Rounding never rules out a wall, or an opening, that some maze could have.
+3. Apart from its header, my inscription is within a letter or so of the logarithm of the number of
+   possible mazes, whichever maze I planted.
+4. A plan with a loop or a sealed-off cell is refused, and every other well-drawn plan is accepted.
+5. Letters that aren't the inscription of any maze are refused, and never crash the program.
+6. A grown maze is a true maze, and every maze of its size is equally likely.
+
+## Other rules
