@@ -1,0 +1,51 @@
+// The geometry of a garden: a rectangle of cells, with a post at every corner of a cell.
+//
+// Cells and posts are both numbered row by row from the north-west, and post (x, y) is the
+// north-west corner of cell (x, y). A wall is the place between two neighboring cells, where a
+// maze has either a hedge or an opening.
+
+// Posts and cells are numbered in 32 bits.
+pub const max_posts = 1 << 32
+
+pub type Length = Int where 1 <= it < max_posts
+
+pub data Garden { width: Length, height: Length } where can_number(width, height)
+
+pub type Side = north | west
+
+// The wall on one side of cell (x, y).
+pub data Wall { x: Int, y: Int, side: Side }
+
+fn can_number(width: Length, height: Length) -> Bool {
+  i128(width + 1) * i128(height + 1) <= max_posts
+}
+
+// Returns none if the garden has too many posts to number.
+pub fn Garden.sized(width: Length, height: Length) -> Garden? {
+  if can_number(width, height) { Garden { width, height } } else { none }
+}
+
+pub fn Garden.cell_count(self) -> Size { @width * @height }
+pub fn Garden.post_count(self) -> Size { (@width + 1) * (@height + 1) }
+pub fn Garden.cell(self, x: Int, y: Int) -> Size { y * @width + x }
+pub fn Garden.post(self, x: Int, y: Int) -> Size { y * (@width + 1) + x }
+
+// The two cells that a wall lies between, the earlier one first.
+pub fn Garden.cells_beside(self, wall: Wall) -> (Size, Size) {
+  later = @cell(wall.x, wall.y)
+  match wall.side {
+    :north => (later - @width, later)
+    :west => (later - 1, later)
+  }
+}
+
+// Visits the walls in the order that they're inscribed: cell by cell, north and then west. The
+// outer hedge is left out.
+pub fn Garden.each_wall<E>(self, visit: fn(Wall) fails E) {
+  for y in 0..@height {
+    for x in 0..@width {
+      if y > 0 { visit(Wall { x, y, side: :north }) }
+      if x > 0 { visit(Wall { x, y, side: :west }) }
+    }
+  }
+}
