@@ -1,0 +1,101 @@
+// Reads and writes plans, which look like this:
+//
+//   +--+--+--+
+//   |     |  |
+//   +--+  +  +
+//   |        |
+//   +--+--+--+
+import ./garden { Garden, Length, Wall }
+import ./maze { Maze }
+
+// The columns and lines from one post to the next.
+const cell_columns = 3
+const cell_lines = 2
+
+// Lines and columns count from 1.
+pub type Misdrawn =
+  | bad_shape
+  | too_large
+  | uneven(line: Int)
+  | unexpected(line: Int, column: Int)
+  | outer_gap(line: Int, column: Int)
+
+pub Misdrawn is Shown {
+  fn text(self) -> LogLine {
+    match self {
+      :bad_shape => "a plan of W by H cells needs 2H + 1 lines of 3W + 1 characters"
+      :too_large => "the garden has too many posts to number"
+      :uneven(line) => "line {line} isn't the same length as line 1"
+      :unexpected(line, column) => "line {line}, column {column}: expected a grid of +, -- and |"
+      :outer_gap(line, column) => "line {line}, column {column}: the outer hedge has a gap"
+    }
+  }
+}
+
+pub fn write(maze: Maze) -> Text {
+  var plan = ""
+  for y in 0..maze.garden.height {
+    for x in 0..maze.garden.width {
+      plan.add(if maze.is_open(Wall { x, y, side: :north }) { "+  " } else { "+--" })
+    }
+
+    plan.add("+\n")
+    for x in 0..maze.garden.width {
+      plan.add(if maze.is_open(Wall { x, y, side: :west }) { "   " } else { "|  " })
+    }
+
+    plan.add("|\n")
+  }
+
+  plan + "+--".repeat(maze.garden.width) + "+\n"
+}
+
+// Ignores blanks at the ends of lines, and blank lines at the end.
+pub fn read(plan: [u8]) -> Maze {
+  lines = plan.trim_end().split('\n').map(line => line.trim_end())
+  garden = measure(lines)
+  for row, line in lines {
+    check_line(line, row, is_outer: row == 0 or row == lines.size - 1)
+  }
+
+  Maze.build(garden, wall => {
+    (row, column) = (wall.y * cell_lines, wall.x * cell_columns)
+    match wall.side {
+      :north => lines[row][column + 1] == ' '
+      :west => lines[row + 1][column] == ' '
+    }
+  })
+}
+
+fn measure(lines: [[u8]]) -> Garden {
+  first = lines.first() else fail Misdrawn.bad_shape
+  width = cells_in(first.size, cell_columns)
+  height = cells_in(lines.size, cell_lines)
+  for row, line in lines {
+    if line.size != first.size { fail Misdrawn.uneven(row + 1) }
+  }
+
+  Garden.sized(width, height) else fail Misdrawn.too_large
+}
+
+// The number of cells in a span of columns or lines, which starts and ends with a post.
+fn cells_in(span: Size, step: Size) -> Length {
+  if span <= step or span % step != 1 { fail Misdrawn.bad_shape }
+  Length.of(span / step) else fail Misdrawn.too_large
+}
+
+fn check_line(line: [u8], row: Size, is_outer: Bool) {
+  has_posts = row % cell_lines == 0
+  for at in 0..line.size by cell_columns {
+    is_last = at == line.size - 1
+    fits = if has_posts { line[at] == '+' } else { line[at] is '|' | ' ' }
+    if not fits { fail Misdrawn.unexpected(row + 1, at + 1) }
+    if line[at] == ' ' and (at == 0 or is_last) { fail Misdrawn.outer_gap(row + 1, at + 1) }
+    if is_last { break }
+
+    between = line[at + 1..at + cell_columns]
+    if has_posts and between == "--" { continue }
+    if between != "  " { fail Misdrawn.unexpected(row + 1, at + 2) }
+    if is_outer { fail Misdrawn.outer_gap(row + 1, at + 2) }
+  }
+}
