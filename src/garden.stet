@@ -39,6 +39,20 @@ pub fn Garden.cells_beside(self, wall: Wall) -> (Size, Size) {
   }
 }
 
+// The posts at the two ends of a wall.
+pub fn Garden.posts_of(self, wall: Wall) -> (Size, Size) {
+  corner = @post(wall.x, wall.y)
+  match wall.side {
+    :north => (corner, @post(wall.x + 1, wall.y))
+    :west => (corner, @post(wall.x, wall.y + 1))
+  }
+}
+
+pub fn Garden.is_outer_post(self, post: Size) -> Bool {
+  (x, y) = (post % (@width + 1), post / (@width + 1))
+  x == 0 or y == 0 or x == @width or y == @height
+}
+
 // Visits the walls in the order that they're inscribed: cell by cell, north and then west. The
 // outer hedge is left out.
 pub fn Garden.each_wall<E>(self, visit: fn(Wall) fails E) {

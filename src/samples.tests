@@ -28,3 +28,6 @@ pub fn all_mazes(garden: Garden) -> List<Maze> {
 
   mazes
 }
+
+// The side of a garden that's quick to test.
+pub type SmallLength = Int where 1 <= it <= 14
