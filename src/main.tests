@@ -1,5 +1,5 @@
 // These tests run the real main on a simulated machine.
-import server/scenarios { CommandResult, run_command }
+import server/scenarios { CommandResult, run_command, write_file }
 
 fn with_tool(scene: fn()) { scenarios.run(main, autostart: false, scene) }
 
@@ -18,5 +18,35 @@ test "a wrong command line exits with 2" with scenarios {
       outcome = run_command(arguments)
       expect outcome.exit_code == 2 and outcome.stdout == "" and outcome.stderr != ""
     }
+  })
+}
+
+const looped = "+--+--+\n|     |\n+  +  +\n|     |\n+--+--+\n"
+const sealed = "+--+--+\n|  |  |\n+--+--+\n"
+
+fn refusal(message: Str) -> CommandResult {
+  CommandResult { exit_code: 1, stderr: "gatepost: {message}\n" }
+}
+
+test "draw reads a file or standard input" with scenarios {
+  with_tool(() => {
+    cell = "+--+\n|  |\n+--+\n"
+    write_file("cell", cell)
+    expect run_command("draw cell") == CommandResult { stdout: "╭───╮\n│   │\n╰───╯\n" }
+    expect run_command("draw", input: cell) == run_command("draw cell")
+    expect run_command("draw lost")
+      == CommandResult { exit_code: 2, stderr: "gatepost: \"lost\": no such file or folder\n" }
+  })
+}
+
+test "a plan that isn't a maze is refused" with scenarios {
+  command = "draw"
+  with_tool(() => {
+    expect run_command(command, input: looped)
+      == refusal("not a maze: there's a loop through cell 2 of row 2")
+    expect run_command(command, input: sealed)
+      == refusal("not a maze: cell 2 of row 1 is sealed off from the first cell")
+    expect run_command(command, input: "+  +\n|  |\n+--+\n")
+      == refusal("not a plan: line 1, column 2: the outer hedge has a gap")
   })
 }
