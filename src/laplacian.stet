@@ -1,0 +1,108 @@
+// Works out each wall's probability of being open, given the walls before it.
+//
+// Think of each undecided wall as a resistor of 1 ohm between its two cells, of an opening as a
+// wire, and of a hedge as no connection. By the matrix-tree theorem, the share of the remaining
+// mazes in which a wall is open equals the resistance between its cells. With the first cell
+// grounded, and G as the inverse Laplacian, that's G[a][a] - 2 G[a][b] + G[b][b]. Deciding the wall
+// changes G by a matrix of rank one (the Sherman-Morrison formula).
+//
+// Walls are decided in order, so only the entries of G among the latest `width + 1` cells are kept.
+// Earlier cells are never asked about again. A later cell's walls are all undecided, so its row of
+// G is a fixed blend of the rows before it, and can be filled in when its turn comes. That makes an
+// update cost width^2 steps, where the whole inverse would take (width * height)^2.
+//
+// As in symmetric.stet, the order of the floating-point operations is part of the format.
+import ./garden { Garden, Wall }
+import ./symmetric { Symmetric }
+
+// A cell's row in the window, its slot, is its number modulo the window's size.
+pub type InverseLaplacian {
+  garden: Garden,
+  blends: Blends,
+  window: Symmetric,
+  newest_cell: Size,
+
+  // Scratch rows.
+  voltages: List<F64>,
+  row: List<F64>,
+}
+
+// How each cell is tied to the earlier ones, directly or through later ones. `weights` has a row
+// for each cell, with each slot's share of the tie, and `resistances` has that of the whole tie.
+type Blends { weights: List<F64>, resistances: List<F64> }
+
+pub fn InverseLaplacian.new(garden: Garden) -> InverseLaplacian {
+  // The first cell is grounded, so its row is all zeros.
+  window = Symmetric.zeros(garden.width + 1)
+  slots = window.size()
+  InverseLaplacian {
+    garden,
+    blends: eliminate(garden, slots),
+    window,
+    newest_cell: 0,
+    voltages: List.filled(slots, 0.0),
+    row: List.filled(slots, 0.0),
+  }
+}
+
+// Gives `is_open` the wall's probability of being open, and records and returns its answer. Walls
+// have to come in order, and each answer has to leave some maze possible.
+pub fn InverseLaplacian.decide(edit self, wall: Wall, is_open: fn(F64) -> Bool) -> Bool {
+  (earlier, later) = @garden.cells_beside(wall)
+  if later != @newest_cell { @admit(later) }
+  (a, b) = (earlier % @window.size(), later % @window.size())
+
+  // These are the voltages when one amp flows in at a and out at b.
+  @window.read_row(a, edit @voltages)
+  @window.read_row(b, edit @row)
+  for slot, edit voltage in @voltages { voltage -= @row[slot] }
+  probability = @voltages[a] - @voltages[b]
+
+  answer = is_open(probability)
+  @window.add_outer(@voltages, if answer { -1.0 / probability } else { 1.0 / (1.0 - probability) })
+  answer
+}
+
+// Brings the next cell into the window, in place of the oldest.
+fn InverseLaplacian.admit(edit self, cell: Size) {
+  require cell == @newest_cell + 1
+
+  slots = @window.size()
+  weights = @blends.weights[cell * slots..][..slots]
+  @window.multiply(weights, edit @row)
+
+  var diagonal = @blends.resistances[cell]
+  for slot, weight in weights { diagonal += weight * @row[slot] }
+  @row[cell % slots] = diagonal
+
+  @window.write_row(cell % slots, @row)
+  @newest_cell = cell
+}
+
+// Gaussian elimination on the empty garden, from the last cell back. Each cell is replaced by
+// equivalent conductances among the cells that it's tied to. Nothing is subtracted, so no precision
+// is lost to cancellation.
+fn eliminate(garden: Garden, slots: Size) -> Blends {
+  var weights = List.filled(garden.cell_count() * slots, 0.0)
+  var resistances = List.filled(garden.cell_count(), 0.0)
+  var conductances = Symmetric.zeros(slots)
+  zeros = List.filled(slots, 0.0)
+  for cell in reverse 1..garden.cell_count() {
+    edit ties = weights[cell * slots..][..slots]
+    conductances.read_row(cell % slots, edit ties)
+    ties[cell % slots] = 0.0
+    if cell >= garden.width { ties[(cell - garden.width) % slots] += 1.0 }
+    if cell % garden.width > 0 { ties[(cell - 1) % slots] += 1.0 }
+
+    var total = 0.0
+    for tie in ties { total += tie }
+    resistance = 1.0 / total
+    conductances.add_outer(ties, resistance)
+    conductances.write_row(cell % slots, zeros)
+
+    for edit tie in ties { tie *= resistance }
+    resistances[cell] = resistance
+  }
+
+  Blends { weights, resistances }
+}
