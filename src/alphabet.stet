@@ -10,6 +10,7 @@ pub table Illegible | message: LogLine {
   too_short         | "it has too few letters"
   too_long          | "it has too many letters"
   miscopied         | "a letter is wrong"
+  too_large         | "its garden has too many posts to number"
 }
 
 pub fn spell(letters: [Letter]) -> Text {
