@@ -63,3 +63,10 @@ pub fn Garden.each_wall<E>(self, visit: fn(Wall) fails E) {
     }
   }
 }
+
+// Swaps rows with columns.
+pub fn Garden.transposed(self) -> Garden { Garden { width: @height, height: @width } }
+
+pub fn Wall.transposed(self) -> Wall {
+  Wall { x: @y, y: @x, side: if @side == :north { :west } else { :north } }
+}

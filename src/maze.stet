@@ -43,4 +43,11 @@ pub fn Maze.is_open(self, wall: Wall) -> Bool {
   @openings[position(@garden, wall)]
 }
 
+// Swaps rows with columns.
+pub fn Maze.transposed(self) -> Maze {
+  Maze.build(@garden.transposed(), wall => @is_open(wall.transposed())) catch _ {
+    panic("a maze's mirror image is a maze")
+  }
+}
+
 fn position(garden: Garden, wall: Wall) -> Size { 2 * garden.cell(wall.x, wall.y) + Int(wall.side) }

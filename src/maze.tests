@@ -44,3 +44,9 @@ test "a refusal names a cell" {
   expect Maze.build(garden, _ => true) fails :loop_through(1, 1)
   expect Maze.build(garden, wall => wall.side == :west) fails :sealed_off(0, 1)
 }
+
+test "transposing swaps rows with columns" {
+  comb = Maze.build(Garden { width: 3, height: 2 }, wall => wall.y == 0 or wall.side == :north)
+  expect comb.transposed()
+    == Maze.build(Garden { width: 2, height: 3 }, wall => wall.x == 0 or wall.side == :west)
+}

@@ -1,0 +1,63 @@
+// An inscription is a header with the garden's size, and then the arithmetic code of its walls.
+//
+// A maze's probabilities multiply to one over the number of mazes, so the code has as many letters
+// as that number has digits in base 26.
+import ./alphabet { Illegible, Letter }
+import ./coder { Decoder, Encoder }
+import ./garden { Garden }
+import ./header
+import ./maze { Maze }
+import ./survey
+
+pub fn encode(maze: Maze) -> Text {
+  claim decodes_to(result, maze)
+
+  body = if is_wide(maze.garden) { encode_walls(maze.transposed()) } else { encode_walls(maze) }
+  inscription = alphabet.spell(header.write(maze.garden) + body)
+
+  // This doubles the work, but a carving can't be corrected.
+  if not decodes_to(inscription, maze) { panic("the inscription doesn't decode to its maze") }
+  inscription
+}
+
+pub fn decode(inscription: [u8]) -> Maze {
+  letters = alphabet.read(inscription)
+  (garden, body) = header.read(letters)
+
+  // A few letters mustn't start the work of a vast garden.
+  if body.size < min_letters(garden) { fail Illegible.too_short }
+  if is_wide(garden) {
+    decode_walls(garden.transposed(), body).transposed()
+  } else {
+    decode_walls(garden, body)
+  }
+}
+
+fn decodes_to(inscription: Str, maze: Maze) -> Bool {
+  (decode(inscription) == maze) catch _ { false }
+}
+
+// An update costs the square of the width, so a wide garden is coded as its transpose.
+fn is_wide(garden: Garden) -> Bool { garden.width > garden.height }
+
+// Running a hedge either north or west from each inner post always makes a maze, so each post needs
+// at least a bit. A letter holds less than five.
+fn min_letters(garden: Garden) -> Int { (garden.width - 1) * (garden.height - 1) / 5 }
+
+fn encode_walls(maze: Maze) -> List<Letter> {
+  var encoder = Encoder.new()
+  _ = survey.walk(maze.garden, (wall, chance) => {
+    is_open = maze.is_open(wall)
+    encoder.put(is_open, chance)
+    is_open
+  })
+
+  encoder.finish()
+}
+
+fn decode_walls(garden: Garden, body: [Letter]) -> Maze {
+  var decoder = Decoder.new(body)
+  maze = survey.walk(garden, (_, chance) => decoder.get(chance))
+  decoder.finish()
+  maze
+}

@@ -1,0 +1,96 @@
+import ./garden { Wall }
+import ./kirchhoff
+import ./nursery
+import ./samples { SmallLength }
+
+// Expects the round trip, and a code with one letter for each digit of the number of mazes.
+fn check(maze: Maze) {
+  inscription = encode(maze)
+  expect decode(inscription) == maze
+
+  floor = kirchhoff.log_maze_count(maze.garden) / F64(26).ln()
+  letters = F64(inscription.size - header.write(maze.garden).size)
+  expect floor - 1e-6 < letters <= floor + 1.0 + 1e-6
+}
+
+test "every small maze comes back, from an inscription of the least length" {
+  for maze in samples.all_mazes(Garden { width: each(1..=3), height: each(1..=3) }) { check(maze) }
+}
+
+test "so does a grown maze" (width: SmallLength, height: SmallLength, seed: Int) {
+  check(nursery.grow(Garden { width, height }, seed))
+}
+
+// Long hedges and long corridors give the most lopsided probabilities.
+type Pattern = comb | upturned_comb | serpentine | rings
+
+fn is_open_in(pattern: Pattern, garden: Garden, wall: Wall) -> Bool {
+  is_north = wall.side == :north
+  match pattern {
+    :comb => is_north or wall.y == 0
+    :upturned_comb => is_north or wall.y == garden.height - 1
+    :serpentine => not is_north or wall.x == wall.y % 2 * (garden.width - 1)
+    :rings => {
+      // Each ring is cut, and joined to the one outside it, at its north-west corner.
+      ring = ring_of(garden, wall.x, wall.y)
+      other = ring_of(garden, wall.x - Int(not is_north), wall.y - Int(is_north))
+      if is_north and wall.x == ring and wall.y <= ring + 1 {
+        wall.y == ring
+      } else {
+        ring == other
+      }
+    }
+  }
+}
+
+fn ring_of(garden: Garden, x: Int, y: Int) -> Int {
+  min(min(x, garden.width - 1 - x), min(y, garden.height - 1 - y))
+}
+
+test "so does a formal maze" {
+  // Rings only make a maze in a square.
+  pattern = each(Pattern.all)
+  (width, height) = if pattern == :rings { (30, 30) } else { each((30, 30), (4, 200)) }
+  garden = Garden { width, height }
+  maze = Maze.build(garden, wall => is_open_in(pattern, garden, wall))
+  check(maze)
+  check(maze.transposed())
+}
+
+test "of all the short codes for a 3 by 3 garden, just its 192 mazes' own are accepted" {
+  endings = [""] + List.filled_by(26, i => alphabet.spell([u8(i)]))
+  var accepted = Set<Text>()
+  for first in endings {
+    for second in endings {
+      for third in ["", "A", "Z"] {
+        inscription = "CC{first}{second}{third}"
+        maze = decode(inscription) catch _ { continue }
+        expect encode(maze) == inscription
+        accepted.add(inscription)
+      }
+    }
+  }
+
+  expect accepted.size == 192
+}
+
+test "a lost or extra letter is noticed, and a wrong one is refused or spells its own maze" (
+  seed: Int,
+  position: u8,
+  letter: Letter,
+) {
+  inscription = encode(nursery.grow(Garden { width: 7, height: 5 }, seed))
+  at = 2 + Int(position) % (inscription.size - 2)
+  (before, stray) = (inscription[..at], alphabet.spell([letter]))
+  expect decode("{before}{inscription[at + 1..]}") fails :too_short
+  expect decode("{before}{stray}{inscription[at..]}") fails :too_long
+
+  changed = "{before}{stray}{inscription[at + 1..]}"
+  maze = decode(changed) catch :miscopied { return }
+  expect encode(maze) == changed
+}
+
+test "a vast garden with a short code is refused at once" {
+  vast = alphabet.spell(header.write(Garden { width: 60_000, height: 60_000 }))
+  expect decode("{vast}HEDGE") fails :too_short
+}
