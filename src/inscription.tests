@@ -1,6 +1,7 @@
 import ./garden { Wall }
 import ./kirchhoff
 import ./nursery
+import ./plan
 import ./samples { SmallLength }
 
 // Expects the round trip, and a code with one letter for each digit of the number of mazes.
@@ -93,4 +94,12 @@ test "a lost or extra letter is noticed, and a wrong one is refused or spells it
 test "a vast garden with a short code is refused at once" {
   vast = alphabet.spell(header.write(Garden { width: 60_000, height: 60_000 }))
   expect decode("{vast}HEDGE") fails :too_short
+}
+
+const carved_plan: [u8] = embed "../test/carved/thirty.plan"
+const carved_inscription: [u8] = embed "../test/carved/thirty.inscription"
+
+// If this fails, the format has changed under existing gateposts. Mend the code, and not the files.
+test "an inscription that's already carved keeps its meaning" {
+  expect decode(carved_inscription) == plan.read(carved_plan)
 }

@@ -1,7 +1,9 @@
 import cli
 import io
+import ./alphabet
 import ./drawing
 import ./garden { Garden, Length }
+import ./inscription
 import ./maze
 import ./nursery
 import ./plan
@@ -11,6 +13,8 @@ import ./plan
 type Command =
   | grow(width: Length, height: Length, Grow)  // print the plan of a random maze
   | draw(file: cli.File?)                      // print a picture of a plan
+  | encode(file: cli.File?)                    // print the inscription for a plan
+  | decode(file: cli.File?)                    // print the plan for an inscription
 
 data Grow {
   seed: Int?,  // the same seed grows the same maze
@@ -30,6 +34,8 @@ fn run(command: Command) -> Text {
       plan.write(nursery.grow(garden, options.seed else Random.below(Int.max_value())))
     }
     :draw(file) => drawing.draw(plan.read(read_input(file)))
+    :encode(file) => inscription.encode(plan.read(read_input(file))) + "\n"
+    :decode(file) => plan.write(inscription.decode(read_input(file)))
   }
 }
 
@@ -38,6 +44,7 @@ fn main() -> u8 {
     return match e {
       plan.Misdrawn(reason) => io.report(1, "gatepost: not a plan: {reason}")
       maze.Flaw(reason) => io.report(1, "gatepost: not a maze: {reason}")
+      alphabet.Illegible(reason) => io.report(1, "gatepost: not an inscription: {reason.message}")
       cli.Error(usage) => cli.report(usage)
       io.Error(reason) => io.report(2, "gatepost: {reason}")
     }

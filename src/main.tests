@@ -40,7 +40,7 @@ test "draw reads a file or standard input" with scenarios {
 }
 
 test "a plan that isn't a maze is refused" with scenarios {
-  command = "draw"
+  command = each("draw", "encode")
   with_tool(() => {
     expect run_command(command, input: looped)
       == refusal("not a maze: there's a loop through cell 2 of row 2")
@@ -48,5 +48,41 @@ test "a plan that isn't a maze is refused" with scenarios {
       == refusal("not a maze: cell 2 of row 1 is sealed off from the first cell")
     expect run_command(command, input: "+  +\n|  |\n+--+\n")
       == refusal("not a plan: line 1, column 2: the outer hedge has a gap")
+  })
+}
+
+const sample = """
+  +--+--+--+--+--+--+
+  |  |  |  |     |  |
+  +  +  +  +  +--+  +
+  |              |  |
+  +--+--+  +--+  +  +
+  |           |     |
+  +  +--+  +--+--+  +
+  |  |        |     |
+  +--+--+--+--+--+--+
+
+  """
+
+test "a plan becomes an inscription, and comes back" with scenarios {
+  with_tool(() => {
+    expect run_command("encode", input: sample) == CommandResult { stdout: "FDPNRJYP\n" }
+    write_file("post", "FDPN rjy\nP\n")
+    expect run_command("decode post") == CommandResult { stdout: sample }
+  })
+}
+
+test "letters that aren't an inscription are refused" with scenarios {
+  with_tool(() => {
+    for (letters, reason) in [
+      ("", "it has too few letters"),
+      ("FDPNRJY", "it has too few letters"),
+      ("FDPNRJYPA", "it has too many letters"),
+      ("AAB", "a letter is wrong"),
+      ("6x4", "it should have only the letters A to Z"),
+      ("ZZZZZZZZZZZZ", "its garden has too many posts to number"),
+    ] {
+      expect run_command("decode", input: letters) == refusal("not an inscription: {reason}")
+    }
   })
 }

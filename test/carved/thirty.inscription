@@ -1,0 +1,5 @@
+ODODZQEPJSVFOENBKPWUAHICOWEWLYIAGMSQLUQISSIGFHSUVBFNXJNJFHJSRN
+XJMDVNHQQSEBHRBANYCTUEGCUORJUVUAVELVTSBEAMFJJEALXWUMKZYSJSSWTL
+BSULITTFOQPOBYJPXLAYBHAPSRPDQDCVXQJPLWPGAQDROPCIWTRPOOWBBDATUV
+VLLCHNEKLJEBALXFVXCIEFVWAOOXDSNKSGQMYURBTUDDTYJBQUUBGDPPQDUWGG
+RUJMGKPYHVNSWIUOQCVTTQCNQXIHJXDHMBESMYLGRDQRTINOJLOBYJYONZLUXU

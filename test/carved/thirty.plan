@@ -1,0 +1,61 @@
++--+--+--+--+--+--+--+--+--+--+--+--+--+--+--+--+--+--+--+--+--+--+--+--+--+--+--+--+--+--+
+|  |  |  |     |           |  |        |     |  |     |  |  |     |     |  |  |     |     |
++  +  +  +  +--+--+--+  +--+  +--+--+  +  +  +  +  +--+  +  +--+  +  +  +  +  +  +  +  +  +
+|     |  |  |  |     |  |  |              |     |  |              |  |  |        |     |  |
++  +--+  +  +  +  +--+  +  +--+  +--+--+--+  +--+  +  +  +--+  +--+  +  +  +--+--+  +--+  +
+|        |        |     |  |  |     |              |  |  |  |     |  |  |     |  |     |  |
++  +  +--+--+--+  +  +  +  +  +  +--+--+--+--+  +--+  +--+  +--+--+  +--+  +  +  +  +--+  +
+|  |     |  |     |  |           |        |        |        |  |           |     |  |     |
++  +--+  +  +  +--+  +  +--+  +--+--+--+  +--+--+--+  +  +--+  +  +--+--+  +--+--+--+--+  +
+|  |  |     |        |     |  |                    |  |              |     |        |     |
++  +  +--+  +  +--+--+  +--+  +--+--+--+--+  +--+  +  +--+  +--+  +--+--+--+--+--+  +--+--+
+|  |     |  |  |     |     |     |     |        |     |  |  |  |  |  |     |  |     |     |
++  +--+  +  +--+  +--+  +--+  +  +  +  +  +--+  +--+  +  +  +  +  +  +  +--+  +--+  +  +--+
+|  |  |     |     |        |  |  |  |  |  |     |     |     |              |        |  |  |
++  +  +  +--+  +  +--+  +--+--+  +  +  +--+--+  +--+  +--+  +  +--+  +--+  +--+  +--+  +  +
+|  |        |  |  |  |  |        |  |     |     |     |     |  |  |  |              |     |
++--+  +  +  +  +--+  +--+  +--+--+--+--+  +  +--+  +--+  +  +--+  +--+--+--+--+--+  +  +  +
+|  |  |  |  |              |  |  |           |     |  |  |     |  |              |     |  |
++  +  +--+  +  +--+--+  +--+  +  +  +--+--+  +  +  +  +--+--+  +  +  +--+  +  +--+--+  +  +
+|     |  |  |  |     |  |     |     |     |  |  |     |  |  |     |  |     |  |        |  |
++--+--+  +  +  +--+  +  +--+  +--+  +  +--+  +--+--+--+  +  +  +  +--+  +--+  +--+--+--+--+
+|           |     |     |           |        |           |     |     |  |        |        |
++  +--+  +--+  +--+  +--+--+--+  +--+  +--+  +  +  +--+  +  +--+--+--+  +--+  +  +  +--+  +
+|  |     |  |  |                    |  |     |  |  |     |        |  |  |  |  |  |  |  |  |
++  +--+  +  +--+--+  +--+--+--+--+--+--+--+--+--+  +--+  +--+  +--+  +  +  +--+  +  +  +--+
+|     |  |     |     |  |     |              |        |     |  |  |           |  |        |
++  +--+  +  +--+  +  +  +  +  +  +--+--+  +--+  +--+--+--+  +  +  +  +--+--+  +  +--+  +  +
+|  |  |  |  |  |  |     |  |     |        |        |              |     |  |  |        |  |
++  +  +  +  +  +--+  +  +  +--+  +  +--+  +--+--+  +  +  +  +--+--+  +  +  +--+--+  +--+--+
+|     |           |  |  |  |  |  |  |        |  |  |  |  |     |     |  |  |     |        |
++  +  +  +--+--+--+--+--+  +  +  +  +--+--+  +  +  +  +--+--+  +--+--+  +  +--+  +--+  +  +
+|  |  |        |  |           |  |     |     |  |  |     |                    |     |  |  |
++  +--+  +--+--+  +--+  +--+--+--+--+--+--+  +  +  +--+--+--+  +  +--+  +  +  +--+  +--+  +
+|  |  |     |     |     |              |  |     |  |  |  |  |  |  |  |  |  |  |        |  |
++--+  +--+  +--+  +--+--+  +--+--+  +--+  +--+  +  +  +  +  +  +--+  +--+--+  +  +--+  +  +
+|  |        |     |  |           |     |     |        |        |     |        |  |  |  |  |
++  +  +--+--+  +  +  +--+--+--+  +--+  +  +--+  +--+--+--+  +--+--+  +--+--+  +  +  +  +  +
+|  |           |     |  |  |        |     |        |        |     |           |  |     |  |
++  +--+  +--+--+  +  +  +  +  +--+--+--+  +  +--+--+--+--+  +  +--+--+--+--+  +  +--+--+--+
+|              |  |  |     |     |  |  |        |     |     |        |        |     |  |  |
++  +--+  +--+  +  +  +--+  +--+--+  +  +--+--+  +--+  +--+  +--+--+  +  +  +--+--+  +  +  +
+|  |     |     |  |           |  |              |              |     |  |  |        |     |
++--+  +--+  +--+  +--+--+--+  +  +  +--+--+--+  +  +  +--+--+--+--+  +  +--+--+  +--+--+  +
+|  |     |  |  |        |                 |  |  |  |  |     |  |  |                       |
++  +--+--+  +  +--+  +--+--+  +  +  +  +--+  +--+  +  +  +--+  +  +--+  +--+--+  +  +--+  +
+|        |  |        |        |  |  |  |           |  |              |     |  |  |  |     |
++  +--+--+  +--+  +--+  +--+  +  +--+  +--+--+--+--+--+--+--+  +--+--+  +  +  +--+  +--+--+
+|     |     |  |  |        |  |     |  |  |  |  |  |        |     |     |  |              |
++  +  +  +  +  +--+  +--+--+  +--+--+--+  +  +  +  +  +--+--+--+  +  +  +--+--+  +--+  +--+
+|  |  |  |        |  |                             |  |     |     |  |     |  |  |  |     |
++  +  +  +--+  +  +--+--+--+--+  +--+--+  +  +  +--+  +--+  +  +  +  +--+--+  +  +  +  +--+
+|  |        |  |  |              |     |  |  |     |  |     |  |           |     |        |
++  +  +--+--+--+  +  +  +--+  +--+--+  +  +--+--+  +  +  +  +  +--+  +--+  +--+--+  +--+--+
+|  |  |        |  |  |  |     |  |              |  |     |     |     |     |  |           |
++--+  +  +  +--+--+  +--+--+--+  +--+  +  +--+--+  +  +--+--+--+  +--+  +--+  +  +--+--+--+
+|     |  |  |              |  |     |  |     |     |     |     |     |        |           |
++--+  +--+  +  +--+--+  +--+  +  +--+--+--+--+--+  +--+  +--+  +  +  +  +--+  +--+  +--+  +
+|     |  |        |  |     |  |     |  |        |  |           |  |  |     |  |  |     |  |
++--+  +  +--+--+--+  +--+  +  +  +--+  +--+  +--+--+--+  +  +--+--+  +--+  +  +  +  +  +--+
+|                       |     |                          |     |     |     |  |     |     |
++--+--+--+--+--+--+--+--+--+--+--+--+--+--+--+--+--+--+--+--+--+--+--+--+--+--+--+--+--+--+
