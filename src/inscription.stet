@@ -23,9 +23,6 @@ pub fn encode(maze: Maze) -> Text {
 pub fn decode(inscription: [u8]) -> Maze {
   letters = alphabet.read(inscription)
   (garden, body) = header.read(letters)
-
-  // A few letters mustn't start the work of a vast garden.
-  if body.size < min_letters(garden) { fail Illegible.too_short }
   if is_wide(garden) {
     decode_walls(garden.transposed(), body).transposed()
   } else {
@@ -57,6 +54,12 @@ fn encode_walls(maze: Maze) -> List<Letter> {
 
 fn decode_walls(garden: Garden, body: [Letter]) -> Maze {
   var decoder = Decoder.new(body)
+
+  // A few stray letters mustn't start the work of a vast garden. A corridor has no choices to read,
+  // however long it is, so its code can be judged at once.
+  if body.size < min_letters(garden) { fail Illegible.too_short }
+  if garden.width == 1 { decoder.finish() }
+
   maze = survey.walk(garden, (_, chance) => decoder.get(chance))
   decoder.finish()
   maze

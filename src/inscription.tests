@@ -103,3 +103,11 @@ const carved_inscription: [u8] = embed "../test/carved/thirty.inscription"
 test "an inscription that's already carved keeps its meaning" {
   expect decode(carved_inscription) == plan.read(carved_plan)
 }
+
+test "so is a vast corridor with the wrong code" {
+  (width, height) = each((1, 2_000_000_000), (2_000_000_000, 1))
+  vast = alphabet.spell(header.write(Garden { width, height }))
+  expect decode(vast) fails :too_short
+  expect decode("{vast}B") fails :miscopied
+  expect decode("{vast}HEDGE") fails :too_long
+}
