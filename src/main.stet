@@ -40,7 +40,7 @@ fn run(command: Command) -> Text {
 }
 
 fn main() -> u8 {
-  io.write_stdout(run(cli.read<Command>("gatepost"))) catch e {
+  output = run(cli.read<Command>("gatepost")) catch e {
     return match e {
       plan.Misdrawn(reason) => io.report(1, "gatepost: not a plan: {reason}")
       maze.Flaw(reason) => io.report(1, "gatepost: not a maze: {reason}")
@@ -50,5 +50,6 @@ fn main() -> u8 {
     }
   }
 
+  io.with_stdout(add => add(output)) catch e { return io.report(2, "gatepost: {e}") }
   0
 }

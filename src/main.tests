@@ -1,5 +1,5 @@
 // These tests run the real main on a simulated machine.
-import server/scenarios { CommandResult, run_command, write_file }
+import server/scenarios { CommandResult, run_command, start_command, write_file }
 
 fn with_tool(scene: fn()) { scenarios.run(main, autostart: false, scene) }
 
@@ -84,5 +84,13 @@ test "letters that aren't an inscription are refused" with scenarios {
     ] {
       expect run_command("decode", input: letters) == refusal("not an inscription: {reason}")
     }
+  })
+}
+
+test "a reader that goes away ends the tool as a broken pipe does" with scenarios {
+  with_tool(() => {
+    process = start_command("grow 3 3")
+    process.close_output()
+    expect process.wait_for_exit(1m) == 141
   })
 }
