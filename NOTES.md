@@ -16,3 +16,11 @@
 6. A grown maze is a true maze, and every maze of its size is equally likely.
 
 ## Other rules
+- Case and white space in an inscription are ignored. Apart from that, a maze has just one
+  inscription, and any other ending is refused.
+- Blanks at the ends of a plan's lines, blank lines after it and CR LF endings are ignored.
+- A refused plan's message names the first fault found, counting from 1 at the top left.
+- A garden one cell wide has only one maze, whose code is the single letter A. So ten letters can
+  rightly describe a corridor that's too long to fit in memory.
+- A garden can have up to 2^32 posts, (width + 1) × (height + 1), since they're numbered in 32 bits.
+- `grow` with no `--seed` grows a different maze each time.
