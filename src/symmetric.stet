@@ -7,8 +7,6 @@
 // The order of the floating-point operations here is part of the inscription format. Regrouping a
 // sum or fusing a multiplication can change what a carved inscription decodes to.
 
-import arrays
-
 const lanes = 4
 
 type Quad = [F64; lanes]
@@ -59,7 +57,8 @@ pub simd fn Symmetric.add_outer(edit self, vector: [F64], scale: F64) {
   require vector.size == @size()
 
   for band in 0..@bands {
-    scaled = arrays.map(quad_at(vector, band), value => scale * value)
+    var scaled = quad_at(vector, band)
+    for k in 0..lanes { scaled[k] *= scale }
     for column, edit tile in @tiles[band_start(band)..][..band + 1] {
       across = quad_at(vector, column)
       for row in 0..lanes {
