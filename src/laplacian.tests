@@ -1,5 +1,8 @@
 import ./kirchhoff
+import ./maze { Maze }
 import ./nursery
+import ./plain
+import ./samples { SmallLength }
 
 test "each probability is the exact share of the mazes that remain" (seed: Int) {
   for (width, height) in [(1, 4), (4, 1), (2, 7), (3, 3), (4, 5), (5, 4), (7, 3), (9, 2)] {
@@ -30,4 +33,30 @@ test "errors don't build up: a large maze's probabilities multiply to one over t
   })
 
   expect (information - kirchhoff.log_maze_count(garden)).abs() < 1e-9
+}
+
+fn probabilities(maze: Maze) -> List<F64> {
+  var inverse = InverseLaplacian.new(maze.garden), found = List<F64>()
+  maze.garden.each_wall(wall => {
+    _ = inverse.decide(wall, probability => {
+      found.push(probability)
+      maze.is_open(wall)
+    })
+  })
+
+  found
+}
+
+test "the probabilities match the plain version's to the last bit" (
+  width: SmallLength,
+  height: SmallLength,
+  seed: Int,
+) {
+  maze = nursery.grow(Garden { width, height }, seed)
+  expect probabilities(maze) == plain.probabilities(maze)
+}
+
+test "so they do in a wider garden, however its width falls among the bands" {
+  maze = nursery.grow(Garden { width: each(15..=32), height: 5 }, 1)
+  expect probabilities(maze) == plain.probabilities(maze)
 }
