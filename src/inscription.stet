@@ -10,13 +10,19 @@ import ./maze { Maze }
 import ./survey
 
 pub fn encode(maze: Maze) -> Text {
-  claim decodes_to(result, maze)
+  tested claim decodes_to(result, maze)
 
-  body = if is_wide(maze.garden) { encode_walls(maze.transposed()) } else { encode_walls(maze) }
-  inscription = alphabet.spell(header.write(maze.garden) + body)
+  choices = if is_wide(maze.garden) { choices_in(maze.transposed()) } else { choices_in(maze) }
+  var encoder = Encoder.new()
+  for i, chance in choices.chances { encoder.put(choices.answers[i], chance) }
+  inscription = alphabet.spell(header.write(maze.garden) + encoder.finish())
 
-  // This doubles the work, but a carving can't be corrected.
-  if not decodes_to(inscription, maze) { panic("the inscription doesn't decode to its maze") }
+  // A carving can't be corrected. Each chance depends only on the answers before it, so a decoder
+  // that gets the same answers from these chances takes the same walk.
+  if not reads_back(inscription, maze.garden, choices) {
+    panic("the inscription doesn't decode to its maze")
+  }
+
   inscription
 }
 
@@ -41,15 +47,36 @@ fn is_wide(garden: Garden) -> Bool { garden.width > garden.height }
 // at least a bit. A letter holds less than five.
 fn min_letters(garden: Garden) -> Int { (garden.width - 1) * (garden.height - 1) / 5 }
 
-fn encode_walls(maze: Maze) -> List<Letter> {
-  var encoder = Encoder.new()
-  _ = survey.walk(maze.garden, (wall, chance) => {
+// The walls that could go either way, with whether each is open and the chance that it had.
+type Choices { answers: List<Bool>, chances: List<u32> }
+
+fn choices_in(maze: Maze) -> Choices {
+  var choices = Choices { answers: [], chances: [] }
+  walked = survey.walk(maze.garden, (wall, chance) => {
     is_open = maze.is_open(wall)
-    encoder.put(is_open, chance)
+    choices.answers.push(is_open)
+    choices.chances.push(u32(chance))
     is_open
   })
 
-  encoder.finish()
+  if walked != maze { panic("a maze's own answers lead to another maze") }
+  choices
+}
+
+fn reads_back(inscription: Str, garden: Garden, choices: Choices) -> Bool {
+  {
+    letters = alphabet.read(inscription)
+    (found, body) = header.read(letters)
+    var decoder = Decoder.new(body)
+    for i, chance in choices.chances {
+      if decoder.get(chance) != choices.answers[i] { return false }
+    }
+
+    decoder.finish()
+    found == garden
+  } catch _ {
+    false
+  }
 }
 
 fn decode_walls(garden: Garden, body: [Letter]) -> Maze {

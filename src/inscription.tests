@@ -91,6 +91,17 @@ test "a lost or extra letter is noticed, and a wrong one is refused or spells it
   expect encode(maze) == changed
 }
 
+test "encode's own check passes nothing but the right letters" (seed: Int) {
+  maze = nursery.grow(Garden { width: 4, height: 5 }, seed)
+  (inscription, choices) = (encode(maze), choices_in(maze))
+  expect reads_back(inscription, maze.garden, choices)
+  expect not reads_back("{inscription}A", maze.garden, choices)
+  for at in 0..inscription.size {
+    other = if inscription[at] == 'B' { "C" } else { "B" }
+    expect not reads_back("{inscription[..at]}{other}{inscription[at + 1..]}", maze.garden, choices)
+  }
+}
+
 test "a vast garden with a short code is refused at once" {
   vast = alphabet.spell(header.write(Garden { width: 60_000, height: 60_000 }))
   expect decode("{vast}HEDGE") fails :too_short
