@@ -11,15 +11,18 @@
 // G is a fixed blend of the rows before it, and can be filled in when its turn comes. That makes an
 // update cost width^2 steps, where the whole inverse would take (width * height)^2.
 //
-// As in symmetric.stet, the order of the floating-point operations is part of the format.
+// As in blocks.stet, the order of the floating-point operations is part of the format.
+import ./blocks { Slots }
 import ./garden { Garden, Wall }
 import ./symmetric { Symmetric }
+import ./window { Window }
 
 // A cell's row in the window, its slot, is its number modulo the window's size.
 pub type InverseLaplacian {
   garden: Garden,
+  slots: Slots,
   blends: Blends,
-  window: Symmetric,
+  window: Window,
   newest_cell: Size,
 
   // Scratch rows.
@@ -32,16 +35,16 @@ pub type InverseLaplacian {
 type Blends { weights: List<F64>, resistances: List<F64> }
 
 pub fn InverseLaplacian.new(garden: Garden) -> InverseLaplacian {
-  // The first cell is grounded, so its row is all zeros.
-  window = Symmetric.zeros(garden.width + 1)
-  slots = window.size()
+  slots = (garden.width + 1).round_up(blocks.band_rows)
+  zeros = List.filled(blocks.vector_size(slots), 0.0)
   InverseLaplacian {
     garden,
+    slots,
     blends: eliminate(garden, slots),
-    window,
+    window: Window.zeros(slots),  // The first cell is grounded, so its row is all zeros.
     newest_cell: 0,
-    voltages: List.filled(slots, 0.0),
-    row: List.filled(slots, 0.0),
+    voltages: zeros,
+    row: zeros,
   }
 }
 
@@ -50,7 +53,7 @@ pub fn InverseLaplacian.new(garden: Garden) -> InverseLaplacian {
 pub fn InverseLaplacian.decide(edit self, wall: Wall, is_open: fn(F64) -> Bool) -> Bool {
   (earlier, later) = @garden.cells_beside(wall)
   if later != @newest_cell { @admit(later) }
-  (a, b) = (earlier % @window.size(), later % @window.size())
+  (a, b) = (earlier % @slots, later % @slots)
 
   // These are the voltages when one amp flows in at a and out at b.
   @window.read_row(a, edit @voltages)
@@ -67,28 +70,28 @@ pub fn InverseLaplacian.decide(edit self, wall: Wall, is_open: fn(F64) -> Bool) 
 fn InverseLaplacian.admit(edit self, cell: Size) {
   require cell == @newest_cell + 1
 
-  slots = @window.size()
-  weights = @blends.weights[cell * slots..][..slots]
+  weights = @blends.weights[cell * @row.size..][..@row.size]
   @window.multiply(weights, edit @row)
 
   var diagonal = @blends.resistances[cell]
   for slot, weight in weights { diagonal += weight * @row[slot] }
-  @row[cell % slots] = diagonal
+  @row[cell % @slots] = diagonal
 
-  @window.write_row(cell % slots, @row)
+  @window.write_row(cell % @slots, @row)
   @newest_cell = cell
 }
 
 // Gaussian elimination on the empty garden, from the last cell back. Each cell is replaced by
 // equivalent conductances among the cells that it's tied to. Nothing is subtracted, so no precision
 // is lost to cancellation.
-fn eliminate(garden: Garden, slots: Size) -> Blends {
-  var weights = List.filled(garden.cell_count() * slots, 0.0)
+fn eliminate(garden: Garden, slots: Slots) -> Blends {
+  size = blocks.vector_size(slots)
+  var weights = List.filled(garden.cell_count() * size, 0.0)
   var resistances = List.filled(garden.cell_count(), 0.0)
   var conductances = Symmetric.zeros(slots)
   zeros = List.filled(slots, 0.0)
   for cell in reverse 1..garden.cell_count() {
-    edit ties = weights[cell * slots..][..slots]
+    edit ties = weights[cell * size..][..slots]
     conductances.read_row(cell % slots, edit ties)
     ties[cell % slots] = 0.0
     if cell >= garden.width { ties[(cell - garden.width) % slots] += 1.0 }

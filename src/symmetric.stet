@@ -1,4 +1,4 @@
-// A symmetric matrix, which is where nearly all of the time goes.
+// A symmetric matrix, for the conductances among cells.
 //
 // Only the lower triangle is stored, as 4 by 4 tiles, one band of four rows after another. That
 // halves the work and leaves no ragged ends for the vector loops. A tile on the diagonal is stored
@@ -64,38 +64,6 @@ pub simd fn Symmetric.add_outer(edit self, vector: [F64], scale: F64) {
       for row in 0..lanes {
         for k in 0..lanes { tile[row][k] += scaled[row] * across[k] }
       }
-    }
-  }
-}
-
-// Sets `out` to the product of the matrix and the vector.
-pub simd fn Symmetric.multiply(self, vector: [F64], edit out: [F64]) {
-  require vector.size == @size(), out.size == @size()
-
-  for band in 0..@bands {
-    tiles = @tiles[band_start(band)..][..band + 1]
-    down = quad_at(vector, band)
-
-    // Each of the band's rows is summed in four parts.
-    var sums = tiles[band]
-    for row in 0..lanes {
-      for k in 0..lanes { sums[row][k] *= down[k] }
-    }
-
-    // A tile below the diagonal also stands for its mirror image, which adds to an earlier band.
-    for column, tile in tiles[..band] {
-      across = quad_at(vector, column)
-      var mirrored = quad_at(out, column)
-      for row in 0..lanes {
-        for k in 0..lanes { sums[row][k] += tile[row][k] * across[k] }
-        for k in 0..lanes { mirrored[k] += tile[row][k] * down[row] }
-      }
-
-      for k in 0..lanes { out[column * lanes + k] = mirrored[k] }
-    }
-
-    for row in 0..lanes {
-      out[band * lanes + row] = (sums[row][0] + sums[row][1]) + (sums[row][2] + sums[row][3])
     }
   }
 }

@@ -33,8 +33,5 @@ test "the tiles agree with a plain square matrix" (steps: List<Step>, seed: Int)
       matrix.read_row(row, edit out)
       expect out == plain[row]
     }
-
-    matrix.multiply(vector, edit out)
-    expect out == plain.map(row => List.filled_by(size, j => row[j] * vector[j]).sum())
   }
 }
