@@ -13,8 +13,8 @@
 //
 // As in blocks.stet, the order of the floating-point operations is part of the format.
 import ./blocks { Slots }
+import ./elimination { Conductances }
 import ./garden { Garden, Wall }
-import ./symmetric { Symmetric }
 import ./window { Window }
 
 // A cell's row in the window, its slot, is its number modulo the window's size.
@@ -81,31 +81,18 @@ fn InverseLaplacian.admit(edit self, cell: Size) {
   @newest_cell = cell
 }
 
-// Gaussian elimination on the empty garden, from the last cell back. Each cell is replaced by
-// equivalent conductances among the cells that it's tied to. Nothing is subtracted, so no precision
-// is lost to cancellation.
 fn eliminate(garden: Garden, slots: Slots) -> Blends {
   size = blocks.vector_size(slots)
   var weights = List.filled(garden.cell_count() * size, 0.0)
   var resistances = List.filled(garden.cell_count(), 0.0)
-  var conductances = Symmetric.zeros(slots)
-  zeros = List.filled(slots, 0.0)
-  for cell in reverse 1..garden.cell_count() {
-    edit ties = weights[cell * size..][..slots]
-    conductances.read_row(cell % slots, edit ties)
-    ties[cell % slots] = 0.0
-    if cell >= garden.width { ties[(cell - garden.width) % slots] += 1.0 }
-    if cell % garden.width > 0 { ties[(cell - 1) % slots] += 1.0 }
-
-    var total = 0.0
-    for tie in ties { total += tie }
-    resistance = 1.0 / total
-    conductances.add_outer(ties, resistance)
-    conductances.write_row(cell % slots, zeros)
-
-    for edit tie in ties { tie *= resistance }
-    resistances[cell] = resistance
-  }
+  var conductances = Conductances.zeros(slots)
+  conductances.eliminate(garden, 1, garden.cell_count(), panel => {
+    for lane in panel.run.first_lane..panel.run.end_lane {
+      cell = panel.run.first_cell + lane - panel.run.first_lane
+      panel.read_weights(lane, edit weights[cell * size..][..size])
+      resistances[cell] = panel.resistances[lane]
+    }
+  })
 
   Blends { weights, resistances }
 }
