@@ -57,11 +57,14 @@ pub fn Garden.is_outer_post(self, post: Size) -> Bool {
 // outer hedge is left out.
 pub fn Garden.each_wall<E>(self, visit: fn(Wall) fails E) {
   for y in 0..@height {
-    for x in 0..@width {
-      if y > 0 { visit(Wall { x, y, side: :north }) }
-      if x > 0 { visit(Wall { x, y, side: :west }) }
-    }
+    for x in 0..@width { @each_wall_of(x, y, visit) }
   }
+}
+
+// Visits the walls between cell (x, y) and the cells before it.
+pub fn Garden.each_wall_of<E>(self, x: Int, y: Int, visit: fn(Wall) fails E) {
+  if y > 0 { visit(Wall { x, y, side: :north }) }
+  if x > 0 { visit(Wall { x, y, side: :west }) }
 }
 
 // Swaps rows with columns.

@@ -12,48 +12,55 @@
 // update cost width^2 steps, where the whole inverse would take (width * height)^2.
 //
 // As in blocks.stet, the order of the floating-point operations is part of the format.
+import ./blends { Pacing }
 import ./blocks { Slots }
-import ./elimination { Conductances }
 import ./garden { Garden, Wall }
 import ./window { Window }
 
+// Gives `is_open` each wall and its probability of being open, in the order of `Garden.each_wall`.
+// Each answer has to leave some maze possible.
+pub fn decide_walls(garden: Garden, is_open: nonblocking fn(Wall, F64) -> Bool) {
+  slots = (garden.width + 1).round_up(blocks.band_rows)
+  var inverse = InverseLaplacian.new(slots)
+  blends.each_segment(garden, slots, Pacing.suited_to(garden, slots), segment => {
+    for cell in segment.start..segment.end {
+      inverse.admit(cell, segment.weights_of(cell), segment.resistance_of(cell))
+      garden.each_wall_of(cell % garden.width, cell / garden.width, wall => {
+        inverse.decide(garden.cells_beside(wall), probability => is_open(wall, probability))
+      })
+    }
+  })
+}
+
 // A cell's row in the window, its slot, is its number modulo the window's size.
-pub type InverseLaplacian {
-  garden: Garden,
+type InverseLaplacian {
   slots: Slots,
-  blends: Blends,
   window: Window,
-  newest_cell: Size,
 
   // Scratch rows.
   voltages: List<F64>,
   row: List<F64>,
 }
 
-// How each cell is tied to the earlier ones, directly or through later ones. `weights` has a row
-// for each cell, with each slot's share of the tie, and `resistances` has that of the whole tie.
-type Blends { weights: List<F64>, resistances: List<F64> }
-
-pub fn InverseLaplacian.new(garden: Garden) -> InverseLaplacian {
-  slots = (garden.width + 1).round_up(blocks.band_rows)
+// The first cell is grounded, so its row is all zeros.
+fn InverseLaplacian.new(slots: Slots) -> InverseLaplacian {
   zeros = List.filled(blocks.vector_size(slots), 0.0)
-  InverseLaplacian {
-    garden,
-    slots,
-    blends: eliminate(garden, slots),
-    window: Window.zeros(slots),  // The first cell is grounded, so its row is all zeros.
-    newest_cell: 0,
-    voltages: zeros,
-    row: zeros,
-  }
+  InverseLaplacian { slots, window: Window.zeros(slots), voltages: zeros, row: zeros }
 }
 
-// Gives `is_open` the wall's probability of being open, and records and returns its answer. Walls
-// have to come in order, and each answer has to leave some maze possible.
-pub fn InverseLaplacian.decide(edit self, wall: Wall, is_open: fn(F64) -> Bool) -> Bool {
-  (earlier, later) = @garden.cells_beside(wall)
-  if later != @newest_cell { @admit(later) }
-  (a, b) = (earlier % @slots, later % @slots)
+// Brings the next cell into the window, in place of the oldest.
+fn InverseLaplacian.admit(edit self, cell: Size, weights: [F64], resistance: F64) {
+  @window.multiply(weights, edit @row)
+
+  var diagonal = resistance
+  for slot, weight in weights { diagonal += weight * @row[slot] }
+  @row[cell % @slots] = diagonal
+  @window.write_row(cell % @slots, @row)
+}
+
+// Gives `is_open` the probability that the wall between two cells is open, and records its answer.
+fn InverseLaplacian.decide(edit self, cells: (Size, Size), is_open: fn(F64) -> Bool) {
+  (a, b) = (cells.0 % @slots, cells.1 % @slots)
 
   // These are the voltages when one amp flows in at a and out at b.
   @window.read_row(a, edit @voltages)
@@ -61,38 +68,6 @@ pub fn InverseLaplacian.decide(edit self, wall: Wall, is_open: fn(F64) -> Bool) 
   for slot, edit voltage in @voltages { voltage -= @row[slot] }
   probability = @voltages[a] - @voltages[b]
 
-  answer = is_open(probability)
-  @window.add_outer(@voltages, if answer { -1.0 / probability } else { 1.0 / (1.0 - probability) })
-  answer
-}
-
-// Brings the next cell into the window, in place of the oldest.
-fn InverseLaplacian.admit(edit self, cell: Size) {
-  require cell == @newest_cell + 1
-
-  weights = @blends.weights[cell * @row.size..][..@row.size]
-  @window.multiply(weights, edit @row)
-
-  var diagonal = @blends.resistances[cell]
-  for slot, weight in weights { diagonal += weight * @row[slot] }
-  @row[cell % @slots] = diagonal
-
-  @window.write_row(cell % @slots, @row)
-  @newest_cell = cell
-}
-
-fn eliminate(garden: Garden, slots: Slots) -> Blends {
-  size = blocks.vector_size(slots)
-  var weights = List.filled(garden.cell_count() * size, 0.0)
-  var resistances = List.filled(garden.cell_count(), 0.0)
-  var conductances = Conductances.zeros(slots)
-  conductances.eliminate(garden, 1, garden.cell_count(), panel => {
-    for lane in panel.run.first_lane..panel.run.end_lane {
-      cell = panel.run.first_cell + lane - panel.run.first_lane
-      panel.read_weights(lane, edit weights[cell * size..][..size])
-      resistances[cell] = panel.resistances[lane]
-    }
-  })
-
-  Blends { weights, resistances }
+  scale = if is_open(probability) { -1.0 / probability } else { 1.0 / (1.0 - probability) }
+  @window.add_outer(@voltages, scale)
 }

@@ -3,7 +3,7 @@
 import graph { UnionFind }
 import ./coder { Chance }
 import ./garden { Garden, Wall }
-import ./laplacian { InverseLaplacian }
+import ./laplacian
 import ./maze { Maze }
 
 // Asks `is_open` about each wall that could still go either way, with its chance of being open, and
@@ -11,15 +11,19 @@ import ./maze { Maze }
 //
 // Whether a wall is forced is settled exactly, and never by its probability, so rounding can't rule
 // out a possible wall or allow an impossible one.
-pub fn walk(garden: Garden, is_open: fn(Wall, Chance) -> Bool) -> Maze {
-  var inverse = InverseLaplacian.new(garden), links = Links.new(garden)
-  Maze.build(garden, wall => {
-    answer = inverse.decide(wall, probability => {
-      links.forced_answer(wall) else is_open(wall, coder.to_chance(probability))
-    })
-
+pub fn walk(garden: Garden, is_open: nonblocking fn(Wall, Chance) -> Bool) -> Maze {
+  var links = Links.new(garden), answers = List<Bool>()
+  laplacian.decide_walls(garden, (wall, probability) => {
+    answer = links.forced_answer(wall) else is_open(wall, coder.to_chance(probability))
     links.record(wall, answer)
+    answers.push(answer)
     answer
+  })
+
+  var used = 0
+  Maze.build(garden, _ => {
+    used += 1
+    answers[used - 1]
   }) catch _ {
     panic("any answers about the unforced walls make a maze")
   }

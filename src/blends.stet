@@ -1,0 +1,186 @@
+// How each cell is tied to the earlier ones, directly or through later ones.
+//
+// Elimination finds these blends from the last cell back, but they're needed from the first cell
+// on, and keeping them all would take `8 * width` bytes a cell. So the cells are cut into segments,
+// and a first pass keeps only a few snapshots of the conductances. While the caller works through
+// one segment, other cores each eliminate a segment again:
+// - The recorder goes from a snapshot to the blends of the caller's next segment.
+// - Ahead of it, two sweeps fill in the gaps between snapshots. The far one leaves a snapshot every
+//   `radix` segments, and the near one leaves one at every segment.
+//
+// About `3 * radix` snapshots are alive at once, which is enough for `radix^3` segments.
+import parallel
+import ./blocks { Slots }
+import ./elimination { Conductances }
+import ./garden { Garden }
+
+// Less memory than this isn't worth saving, so it's the least that a segment's blends take, and the
+// least that's spent on each level of snapshots.
+const small_bytes = 256 * 1024
+
+// How the work is cut up, which makes no difference to the blends. A segment is `laps` trips around
+// the slots.
+pub data Pacing { laps: Size where it >= 1, radix: Size where it >= 2 }
+
+pub fn Pacing.suited_to(garden: Garden, slots: Slots) -> Pacing {
+  lap_bytes = 8 * slots * blocks.vector_size(slots)
+  laps = small_bytes.ceil_div(lap_bytes)
+  segments = garden.cell_count().ceil_div(laps * slots)
+
+  // A snapshot is about half the size of a lap's blends.
+  var radix = max(2, 2 * small_bytes / lap_bytes)
+  while radix.pow(3) < segments { radix += 1 }
+  Pacing { laps, radix }
+}
+
+// The blends of the cells from `start` up to `end`.
+pub type Segment {
+  pub readonly start: Size,
+  pub readonly end: Size,
+  vector_size: Size,
+  weights: List<F64>,
+  resistances: List<F64>,
+}
+
+// Each slot's share of a cell's tie to the earlier cells.
+pub fn Segment.weights_of(self, cell: Size) -> [F64] {
+  require @start <= cell < @end
+
+  @weights[(cell - @start) * @vector_size..][..@vector_size]
+}
+
+// The resistance of that whole tie.
+pub fn Segment.resistance_of(self, cell: Size) -> F64 {
+  require @start <= cell < @end
+
+  @resistances[cell - @start]
+}
+
+// Shows `visit` the blends of every cell but the first, which is grounded, in order.
+pub fn each_segment(garden: Garden, slots: Slots, pacing: Pacing, visit: nonblocking fn(Segment)) {
+  course = Course { garden, slots, segment_cells: pacing.laps * slots }
+  var snapshots = first_pass(course, pacing.radix)
+  var current = course.blank_segment()
+  var first = snapshots.swap_remove(1) else Conductances.zeros(slots)
+  course.record(0, edit first, edit current)
+  if course.segment_count() == 1 { return visit(current) }
+
+  var next = course.blank_segment()
+  for index in 0..course.segment_count() - 1 {
+    var jobs: List<Job> = [Job.taking(index + 1, edit snapshots, some(take next))]
+    for stride in [Size(1), pacing.radix] {
+      segment = swept_segment(index, stride, pacing.radix) else continue
+      if segment >= course.segment_count() { continue }
+      is_kept = (segment + 1) % stride == 0
+      jobs.push(if is_kept { Job { segment } } else { Job.taking(segment, edit snapshots, none) })
+    }
+
+    _ = parallel.both_complete(
+      () => visit(current),
+      () => jobs.parallel_each((_, edit job) => job.run(course, snapshots)),
+    )
+
+    next = take current
+    current = jobs[0].blends.take() else panic("the recorder has the blends")
+    for edit job in jobs[1..] {
+      snapshots[job.segment] = job.conductances.take() else panic("a job leaves its conductances")
+    }
+  }
+
+  visit(current)
+}
+
+// Snapshot `n` has the conductances once segment `n` and those after it have been eliminated.
+type Snapshots = Map<Size, Conductances>
+
+// Eliminates every segment but the first. It keeps the snapshots that the sweeps start from, and
+// the ones that are needed before the sweeps could make them.
+fn first_pass(course: Course, radix: Size) -> Snapshots {
+  var snapshots = Snapshots(), conductances = Conductances.zeros(course.slots)
+  for segment in reverse 1..course.segment_count() {
+    course.skip(segment, edit conductances)
+    stride = if segment <= radix {
+      1
+    } else if segment <= radix * radix {
+      radix
+    } else {
+      radix * radix
+    }
+
+    if segment % stride == 0 { snapshots[segment] = conductances }
+  }
+
+  snapshots
+}
+
+// The segment that a sweep eliminates while the caller has segment `index`. While the caller goes
+// up one span of `stride * radix` segments, the sweep comes down the next. It rests for the last
+// stride, whose snapshot is there already.
+fn swept_segment(index: Size, stride: Size, radix: Size) -> Size? {
+  span = stride * radix
+  done = index % span
+  if done < span - stride { index + 2 * (span - done) - 1 } else { none }
+}
+
+// A segment to eliminate. With no conductances, it starts from a copy of the snapshot after it.
+type Job { segment: Size, conductances: Conductances? = none, blends: Segment? = none }
+
+// Makes a job that uses up the snapshot after its segment.
+fn Job.taking(segment: Size, edit snapshots: Snapshots, take blends: Segment?) -> Job {
+  Job { segment, conductances: snapshots.swap_remove(segment + 1), blends }
+}
+
+fn Job.run(edit self, course: Course, snapshots: Snapshots) {
+  var conductances = @conductances.take()
+    else if @segment + 1 == course.segment_count() {
+      Conductances.zeros(course.slots)
+    } else {
+      copy (snapshots.get(@segment + 1) else panic("a snapshot is made before it's needed"))
+    }
+
+  if edit @blends is some(blends) {
+    course.record(@segment, edit conductances, edit blends)
+  } else {
+    course.skip(@segment, edit conductances)
+  }
+
+  @conductances = conductances
+}
+
+// A garden's cells, cut into segments.
+type Course { garden: Garden, slots: Slots, segment_cells: Size where it > 0 }
+
+fn Course.segment_count(self) -> Size { @garden.cell_count().ceil_div(@segment_cells) }
+
+fn Course.cells_of(self, segment: Size) -> (Size, Size) {
+  (max(segment * @segment_cells, 1), min((segment + 1) * @segment_cells, @garden.cell_count()))
+}
+
+fn Course.blank_segment(self) -> Segment {
+  (cells, vector_size) = (min(@segment_cells, @garden.cell_count()), blocks.vector_size(@slots))
+  Segment {
+    start: 0,
+    end: 0,
+    vector_size,
+    weights: List.filled(cells * vector_size, 0.0),
+    resistances: List.filled(cells, 0.0),
+  }
+}
+
+fn Course.skip(self, segment: Size, edit conductances: Conductances) {
+  (start, end) = @cells_of(segment)
+  conductances.eliminate(@garden, start, end, _ => {})
+}
+
+fn Course.record(self, segment: Size, edit conductances: Conductances, edit out: Segment) {
+  (start, end) = @cells_of(segment)
+  (out.start, out.end) = (start, end)
+  size = out.vector_size
+  conductances.eliminate(@garden, start, end, panel => {
+    for lane in panel.run.first_lane..panel.run.end_lane {
+      at = panel.run.first_cell + lane - panel.run.first_lane - start
+      panel.read_weights(lane, edit out.weights[at * size..][..size])
+      out.resistances[at] = panel.resistances[lane]
+    }
+  })
+}
