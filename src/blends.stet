@@ -96,21 +96,21 @@ type Snapshots = Map<Size, Conductances>
 // Eliminates every segment but the first. It keeps the snapshots that the sweeps start from, and
 // the ones that are needed before the sweeps could make them.
 fn first_pass(course: Course, radix: Size) -> Snapshots {
-  var snapshots = Snapshots(), conductances = Conductances.zeros(course.slots)
-  for segment in reverse 1..course.segment_count() {
-    course.skip(segment, edit conductances)
-    stride = if segment <= radix {
-      1
-    } else if segment <= radix * radix {
-      radix
-    } else {
-      radix * radix
-    }
-
-    if segment % stride == 0 { snapshots[segment] = conductances }
+  var stops = List<Size>()
+  for segment in 1..course.segment_count() {
+    if segment % kept_stride(segment, radix) == 0 { stops.push(course.cells_of(segment).0) }
   }
 
+  var snapshots = Snapshots()
+  elimination.take_snapshots(course.garden, course.slots, stops, (stop, take snapshot) => {
+    snapshots[stop / course.segment_cells] = snapshot
+  })
+
   snapshots
+}
+
+fn kept_stride(segment: Size, radix: Size) -> Size {
+  if segment <= radix { 1 } else if segment <= radix * radix { radix } else { radix * radix }
 }
 
 // The segment that a sweep eliminates while the caller has segment `index`. While the caller goes

@@ -4,6 +4,8 @@
 //
 // The cells whose slots share a strip are eliminated together, as a panel. Their rank-one updates
 // are then added to each block while it's in registers, still one at a time and in order.
+part crew
+
 import ./blocks { Line, Slots, band_rows, plus_product, set_line, strip_rows, strip_start, times }
 import ./garden { Garden }
 
@@ -28,54 +30,59 @@ pub fn last_run(slots: Slots, start: Size, end: Size) -> Run {
 }
 
 // The rows of a run's cells, with a block for each strip of columns and a line in it for each lane.
+// A cell's weights are its ties times its resistance.
 //
 // Eliminating a cell adds `weights[i] * ties[j]` to each conductance (i, j), and then clears its
 // own row and column. Here the clearing comes first, so each cell's entries are also cleared in
-// the lines of those that were eliminated before it. `own_weights` has that block as it was.
+// the lines of those that were eliminated before it. `own_ties` has that block as it was.
 pub type Panel {
   pub readonly run: Run,
   ties: List<Block>,
-  weights: List<Block>,
-  own_weights: Block,
+  own_ties: Block,
   pub readonly resistances: Line,
 }
 
-pub fn Panel.new(slots: Slots) -> Panel {
-  zeros = List.filled(blocks.strip_count(slots), zero_block)
+fn Panel.new(slots: Slots) -> Panel {
   Panel {
     run: Run { first_cell: 0, strip: 0, first_lane: 0, end_lane: 1 },
-    ties: zeros,
-    weights: zeros,
-    own_weights: zero_block,
+    ties: List.filled(blocks.strip_count(slots), zero_block),
+    own_ties: zero_block,
     resistances: zero_line,
   }
 }
 
 // Gives each slot's share of the tie between a cell and the earlier ones.
 pub simd fn Panel.read_weights(self, lane: Size, edit out: [F64]) {
-  require lane < strip_rows, out.size == @weights.size * strip_rows
+  require lane < strip_rows, out.size == @ties.size * strip_rows
 
-  for column, block in @weights { set_line(edit out, column, block[lane]) }
-  set_line(edit out, @run.strip, @own_weights[lane])
+  resistance = [@resistances[lane]; 8]
+  for column, block in @ties { set_line(edit out, column, times(block[lane], resistance)) }
+  set_line(edit out, @run.strip, times(@own_ties[lane], resistance))
+}
+
+inline fn Panel.weights_in(self, column: Size) -> Block {
+  var weights = [[0.0; 8]; 8]
+  for lane in 0..8 {
+    weights[lane] = times(@ties[column][lane], [@resistances[lane]; 8])
+  }
+
+  weights
 }
 
 // Eliminates the run's cells from one another. `ties` starts as their strip of the conductances.
 simd fn Panel.factor(edit self, garden: Garden, slots: Slots) {
   Run { first_cell, strip, first_lane, end_lane } = @run
   edit ties = @ties[..]
-  edit weights = @weights[..ties.size]
   for row in 0..band_rows {
     for k in band_rows..strip_rows { ties[strip][row][k] = ties[strip][k][row] }
   }
 
   for lane in reverse first_lane..end_lane {
     for earlier in reverse lane + 1..end_lane {
-      update_lane(edit ties, weights, strip, lane, earlier)
+      update_lane(edit ties, strip, lane, earlier, @resistances[earlier])
     }
 
-    for row in 0..strip_rows {
-      (ties[strip][row][lane], weights[strip][row][lane]) = (0.0, 0.0)
-    }
+    for row in 0..strip_rows { ties[strip][row][lane] = 0.0 }
 
     cell = first_cell + lane - first_lane
     if cell >= garden.width { add_tie(edit ties, lane, (cell - garden.width) % slots) }
@@ -86,39 +93,33 @@ simd fn Panel.factor(edit self, garden: Garden, slots: Slots) {
       for tie in block[lane] { total += tie }
     }
 
-    resistance = 1.0 / total
-    for column, block in ties { weights[column][lane] = times(block[lane], [resistance; 8]) }
-    @own_weights[lane] = weights[strip][lane]
-    @resistances[lane] = resistance
+    @resistances[lane] = 1.0 / total
+    @own_ties[lane] = ties[strip][lane]
   }
 }
 
 // Adds what eliminating the cell in lane `earlier` does to the row of the one in `lane`. The
 // entries in later bands are mirror images, so their factors trade places.
-inline fn update_lane(
-  edit ties: [Block],
-  weights: [Block],
-  strip: Size,
-  lane: Size,
-  earlier: Size,
-) {
-  require strip < ties.size, weights.size == ties.size, lane < earlier < strip_rows
+inline fn update_lane(edit ties: [Block], strip: Size, lane: Size, earlier: Size, resistance: F64) {
+  require strip < ties.size, lane < earlier < strip_rows
 
-  (weight, tie) = (weights[strip][earlier][lane], ties[strip][earlier][lane])
+  tie = ties[strip][earlier][lane]
+  direct = [tie * resistance; 8]
   for edit block in ties[..strip] {
-    block[lane] = plus_product(block[lane], [weight; 8], block[earlier])
+    block[lane] = plus_product(block[lane], direct, block[earlier])
   }
 
-  var line = plus_product(ties[strip][lane], [weight; 8], ties[strip][earlier])
-  mirrored = plus_product(ties[strip][lane], weights[strip][earlier], [tie; 8])
+  edit own = ties[strip]
+  var line = plus_product(own[lane], direct, own[earlier])
+  mirrored = plus_product(own[lane], times(own[earlier], [resistance; 8]), [tie; 8])
   for k in 0..8 {
     line[k] = if k / band_rows > lane / band_rows { mirrored[k] } else { line[k] }
   }
 
-  ties[strip][lane] = line
+  own[lane] = line
 
-  for column in strip + 1..ties.size {
-    ties[column][lane] = plus_product(ties[column][lane], weights[column][earlier], [tie; 8])
+  for edit block in ties[strip + 1..] {
+    block[lane] = plus_product(block[lane], times(block[earlier], [resistance; 8]), [tie; 8])
   }
 }
 
@@ -128,10 +129,10 @@ inline fn add_tie(edit ties: [Block], lane: Size, slot: Size) {
 }
 
 // The conductances among the cells that are next to be eliminated.
-pub type Conductances { slots: Slots, blocks: List<Block> }
+pub type Conductances { slots: Slots, strips: Strips }
 
 pub fn Conductances.zeros(slots: Slots) -> Conductances {
-  Conductances { slots, blocks: List.filled(strip_start(blocks.strip_count(slots)), zero_block) }
+  Conductances { slots, strips: Strips.zeros(0, blocks.strip_count(slots)) }
 }
 
 // Eliminates the cells from `start` up to `end`, the last first, and shows `visit` each panel.
@@ -139,18 +140,38 @@ pub fn Conductances.eliminate(edit self, garden: Garden, start: Size, end: Size,
   var panel = Panel.new(@slots), rest = end
   while start < rest {
     panel.run = last_run(@slots, start, rest)
-    @read_strip(panel.run.strip, edit panel.ties)
+    @strips.read_strip(panel.run.strip, edit panel.ties)
     panel.factor(garden, @slots)
     visit(panel)
-    @apply(panel)
+    @strips.apply(panel)
     rest = panel.run.first_cell
   }
 }
 
-simd fn Conductances.read_strip(self, strip: Size, edit out: [Block]) {
-  out[..strip + 1].copy_from(@blocks[strip_start(strip)..][..strip + 1])
-  for other in strip + 1..out.size {
-    block = @blocks[strip_start(other) + strip]
+// The strips of the conductances from `first` up to `end`.
+type Strips { first: Size, end: Size, blocks: List<Block> } where first <= end
+
+fn Strips.zeros(first: Size, end: Size) -> Strips {
+  require first <= end
+
+  Strips { first, end, blocks: List.filled(strip_start(end) - strip_start(first), zero_block) }
+}
+
+inline fn Strips.start_of(self, strip: Size) -> Size { strip_start(strip) - strip_start(@first) }
+
+// The columns of a strip's rows that are held here, directly or as mirror images.
+fn Strips.columns_held(self, strip: Size) -> (Size, Size) {
+  if strip < @first { (@first, @end) } else if strip < @end { (0, @end) } else { (0, 0) }
+}
+
+// Copies those columns to `out`.
+simd fn Strips.read_strip(self, strip: Size, edit out: [Block]) {
+  if @first <= strip < @end {
+    out[..strip + 1].copy_from(@blocks[@start_of(strip)..][..strip + 1])
+  }
+
+  for other in max(strip + 1, @first)..@end {
+    block = @blocks[@start_of(other) + strip]
     edit mirror = out[other]
     for row in 0..8 {
       for k in 0..8 { mirror[row][k] = block[k][row] }
@@ -158,16 +179,17 @@ simd fn Conductances.read_strip(self, strip: Size, edit out: [Block]) {
   }
 }
 
-simd fn Conductances.apply(edit self, panel: Panel) {
+simd fn Strips.apply(edit self, panel: Panel) {
   run = panel.run
-  for strip, weights in panel.weights {
-    edit strip_blocks = @blocks[strip_start(strip)..][..strip + 1]
+  for strip in @first..@end {
+    start = @start_of(strip)
+    edit strip_blocks = @blocks[start..][..strip + 1]
     if strip == run.strip {
       for edit block in strip_blocks { block[run.first_lane..run.end_lane].fill(zero_line) }
     }
 
     if strip >= run.strip { clear_columns(edit strip_blocks[run.strip], run) }
-    ties = panel.ties[..strip + 1]
+    (weights, ties) = (panel.weights_in(strip), panel.ties[..strip + 1])
     for column in 0..=strip {
       strip_blocks.prefetch(column + 2)
       add_updates(edit strip_blocks[column], run, weights, ties[column])

@@ -27,3 +27,23 @@ test "panels match the plain version to the last bit, wherever the work is cut" 
 
   expect rest == 1
 }
+
+type CrewWidth = Int where 8 <= it <= 60
+
+test "a crew's snapshots are those of one core, to the last bit" (
+  width: CrewWidth,
+  height: Height,
+  picks: u8,
+) {
+  (garden, slots) = (Garden { width, height }, (width + 1).round_up(band_rows))
+  var stops = List<Size>()
+  for lap in 1..garden.cell_count().ceil_div(slots) {
+    if (Int(picks) >> lap) & 1 == 0 { stops.push(lap * slots) }
+  }
+
+  var by_crew = List<(Size, Conductances)>(), by_one = List<(Size, Conductances)>()
+  take_snapshots_with_crew(garden, slots, stops, (stop, take kept) => by_crew.push((stop, kept)))
+  take_snapshots_alone(garden, slots, stops, (stop, take kept) => by_one.push((stop, kept)))
+  expect by_crew == by_one
+  expect by_one.map(snapshot => snapshot.0) == stops.reversed()
+}

@@ -1,0 +1,143 @@
+// Elimination on several cores, for a pass that nothing else can overlap.
+//
+// Each worker keeps a share of the strips in its own cache. In a round, the workers apply one panel
+// while another core factors the next. That core starts from rows that the workers handed in the
+// round before, and brings those up to date itself.
+part of elimination
+
+const worker_count = 3
+
+// With fewer strips than this, a round is too short to be worth handing out.
+const min_crew_strips = 24
+
+type Job = factor(Panel) | apply(Worker)
+type Worker { strips: Strips, rows: Rows }
+
+// A strip's rows, as far as one worker has them: the blocks from `start` up to `end`.
+type Rows { start: Size, end: Size, blocks: List<Block> }
+
+// Eliminates the cells from the last one back, and gives `keep` the conductances on reaching each
+// of the `stops`. Those are rising, and each is a cell in slot 0.
+pub fn take_snapshots(
+  garden: Garden,
+  slots: Slots,
+  stops: [Size],
+  keep: fn(Size, take Conductances),
+) {
+  if blocks.strip_count(slots) < min_crew_strips {
+    take_snapshots_alone(garden, slots, stops, keep)
+  } else {
+    take_snapshots_with_crew(garden, slots, stops, keep)
+  }
+}
+
+fn take_snapshots_alone(
+  garden: Garden,
+  slots: Slots,
+  stops: [Size],
+  keep: fn(Size, take Conductances),
+) {
+  var conductances = Conductances.zeros(slots), end = garden.cell_count()
+  for stop in reverse stops {
+    conductances.eliminate(garden, stop, end, _ => {})
+    keep(stop, copy conductances)
+    end = stop
+  }
+}
+
+fn take_snapshots_with_crew(
+  garden: Garden,
+  slots: Slots,
+  stops: [Size],
+  keep: fn(Size, take Conductances),
+) {
+  require blocks.strip_count(slots) >= 2
+
+  start = stops.first() else return
+  no_rows = Rows { start: 0, end: 0, blocks: List.filled(blocks.strip_count(slots), zero_block) }
+  var jobs: List<Job> = [:factor(Panel.new(slots))], handed_in = List.filled(worker_count, no_rows)
+  for i in 0..worker_count {
+    strips = Strips.zeros(share_start(slots, i), share_start(slots, i + 1))
+    jobs.push(:apply(Worker { strips, rows: no_rows }))
+  }
+
+  var current = Panel.new(slots)
+  current.run = last_run(slots, start, garden.cell_count())
+  current.factor(garden, slots)
+  for stop in reverse stops {
+    var has_reached_stop = false
+    while not has_reached_stop {
+      next = run_before(current.run, slots, start)
+      after_next = if next is some(run) { run_before(run, slots, start) } else { none }
+      jobs.parallel_each((_, edit job) => match edit job {
+        :factor(panel) => if next is some(run) {
+          panel.catch_up(run, handed_in, current)
+          panel.factor(garden, slots)
+        }
+        :apply(worker) => {
+          worker.strips.apply(current)
+          if after_next is some(run) { worker.copy_rows(run.strip) }
+        }
+      })
+
+      has_reached_stop = current.run.first_cell == stop
+      for i, edit job in jobs {
+        match edit job {
+          :factor(panel) => swap(edit panel, edit current)
+          :apply(worker) => swap(edit worker.rows, edit handed_in[i - 1])
+        }
+      }
+    }
+
+    keep(stop, joined(jobs, slots))
+  }
+}
+
+// A worker's first strip. The number of blocks before a strip grows as its square.
+fn share_start(slots: Slots, worker: Size) -> Size {
+  (blocks.strip_count(slots).pow(2) * worker / worker_count).isqrt()
+}
+
+fn run_before(run: Run, slots: Slots, start: Size) -> Run? {
+  if start < run.first_cell { last_run(slots, start, run.first_cell) } else { none }
+}
+
+fn Worker.copy_rows(edit self, strip: Size) {
+  (@rows.start, @rows.end) = @strips.columns_held(strip)
+  @strips.read_strip(strip, edit @rows.blocks)
+}
+
+// Sets `ties` to the run's strip of the conductances, from rows that haven't had `previous`
+// applied. No rows are handed in for the first round, when they're still zeros, as a new panel's
+// are.
+simd fn Panel.catch_up(edit self, run: Run, handed_in: [Rows], previous: Panel) {
+  require run.strip != previous.run.strip
+
+  @run = run
+  for rows in handed_in {
+    @ties[rows.start..rows.end].copy_from(rows.blocks[rows.start..rows.end])
+  }
+
+  clear_columns(edit @ties[previous.run.strip], previous.run)
+
+  // The blocks in later strips are mirror images, so their factors trade places.
+  weights = previous.weights_in(run.strip)
+  for column, edit block in @ties {
+    if column <= run.strip {
+      add_updates(edit block, previous.run, weights, previous.ties[column])
+    } else {
+      add_updates(edit block, previous.run, previous.ties[run.strip], previous.weights_in(column))
+    }
+  }
+}
+
+fn joined(jobs: [Job], slots: Slots) -> Conductances {
+  var whole = Conductances.zeros(slots)
+  for job in jobs {
+    :apply(worker) = job else continue
+    share = worker.strips
+    whole.strips.blocks[strip_start(share.first)..strip_start(share.end)].copy_from(share.blocks)
+  }
+
+  whole
+}
