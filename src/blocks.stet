@@ -37,15 +37,14 @@ pub inline fn set_line(edit vector: [F64], strip: Size, line: Line) {
   for k in 0..8 { vector[strip * strip_rows + k] = line[k] }
 }
 
-// Brings a row up to date with the rank-one update `down[i] * across[j]`. The entries in later
-// bands are mirror images, so their factors trade places.
-pub inline fn update_row(edit values: [F64], row: Size, down: [F64], across: [F64]) {
-  require row < values.size, down.size == values.size, across.size == values.size
+// Puts together a row's line in its own strip, where any entries in a later band are mirror images.
+pub inline fn own_strip(lane: Size, direct: Line, mirrored: Line) -> Line {
+  var line = [0.0; 8]
+  for k in 0..8 {
+    line[k] = if k / band_rows > lane / band_rows { mirrored[k] } else { direct[k] }
+  }
 
-  split = (row / band_rows + 1) * band_rows
-  (row_down, row_across) = (down[row], across[row])
-  for j in 0..split { values[j] += row_down * across[j] }
-  for j in split..values.size { values[j] += down[j] * row_across }
+  line
 }
 
 pub inline fn times(a: Line, b: Line) -> Line {

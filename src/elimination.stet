@@ -110,13 +110,11 @@ inline fn update_lane(edit ties: [Block], strip: Size, lane: Size, earlier: Size
   }
 
   edit own = ties[strip]
-  var line = plus_product(own[lane], direct, own[earlier])
-  mirrored = plus_product(own[lane], times(own[earlier], [resistance; 8]), [tie; 8])
-  for k in 0..8 {
-    line[k] = if k / band_rows > lane / band_rows { mirrored[k] } else { line[k] }
-  }
-
-  own[lane] = line
+  own[lane] = blocks.own_strip(
+    lane,
+    direct: plus_product(own[lane], direct, own[earlier]),
+    mirrored: plus_product(own[lane], times(own[earlier], [resistance; 8]), [tie; 8]),
+  )
 
   for edit block in ties[strip + 1..] {
     block[lane] = plus_product(block[lane], times(block[earlier], [resistance; 8]), [tie; 8])

@@ -14,19 +14,19 @@
 // As in blocks.stet, the order of the floating-point operations is part of the format.
 import ./blends { Pacing }
 import ./blocks { Slots }
-import ./garden { Garden, Wall }
-import ./window { Window }
+import ./garden { Garden, Side, Wall }
+import ./window { Row, Update, Window }
 
 // Gives `is_open` each wall and its probability of being open, in the order of `Garden.each_wall`.
 // Each answer has to leave some maze possible.
 pub fn decide_walls(garden: Garden, is_open: nonblocking fn(Wall, F64) -> Bool) {
   slots = (garden.width + 1).round_up(blocks.band_rows)
-  var inverse = InverseLaplacian.new(slots)
+  var inverse = InverseLaplacian.new(garden.width, slots)
   blends.each_segment(garden, slots, Pacing.suited_to(garden, slots), segment => {
     for cell in segment.start..segment.end {
       inverse.admit(cell, segment.weights_of(cell), segment.resistance_of(cell))
       garden.each_wall_of(cell % garden.width, cell / garden.width, wall => {
-        inverse.decide(garden.cells_beside(wall), probability => is_open(wall, probability))
+        inverse.decide(wall.side, probability => is_open(wall, probability))
       })
     }
   })
@@ -34,40 +34,63 @@ pub fn decide_walls(garden: Garden, is_open: nonblocking fn(Wall, F64) -> Bool) 
 
 // A cell's row in the window, its slot, is its number modulo the window's size.
 type InverseLaplacian {
+  width: Size,
   slots: Slots,
   window: Window,
+  newest: Row,
 
-  // Scratch rows.
-  voltages: List<F64>,
-  row: List<F64>,
+  // For each Side of the newest cell, its neighbor's row, and the update that the window is owed.
+  neighbors: [Row; 2],
+  updates: [Update; 2],
 }
 
 // The first cell is grounded, so its row is all zeros.
-fn InverseLaplacian.new(slots: Slots) -> InverseLaplacian {
+fn InverseLaplacian.new(width: Size, slots: Slots) -> InverseLaplacian {
   zeros = List.filled(blocks.vector_size(slots), 0.0)
-  InverseLaplacian { slots, window: Window.zeros(slots), voltages: zeros, row: zeros }
+  (row, update) = (Row { slot: 0, values: zeros }, Update { vector: zeros, scale: 0.0 })
+  InverseLaplacian {
+    width,
+    slots,
+    window: Window.zeros(slots),
+    newest: row,
+    neighbors: [row, row],
+    updates: [update, update],
+  }
 }
 
 // Brings the next cell into the window, in place of the oldest.
 fn InverseLaplacian.admit(edit self, cell: Size, weights: [F64], resistance: F64) {
-  @window.multiply(weights, edit @row)
+  @window.multiply(@updates, weights, edit @newest.values)
+  for edit update in @updates { update.scale = 0.0 }
 
-  var diagonal = resistance
-  for slot, weight in weights { diagonal += weight * @row[slot] }
-  @row[cell % @slots] = diagonal
-  @window.write_row(cell % @slots, @row)
+  @neighbors[Int(Side.north)].slot = (cell - @width).floor_mod(@slots)
+  @neighbors[Int(Side.west)].slot = @newest.slot
+  @newest.slot = cell % @slots
+  @window.replace_row(edit @newest, resistance, weights, edit @neighbors)
 }
 
-// Gives `is_open` the probability that the wall between two cells is open, and records its answer.
-fn InverseLaplacian.decide(edit self, cells: (Size, Size), is_open: fn(F64) -> Bool) {
-  (a, b) = (cells.0 % @slots, cells.1 % @slots)
+// Gives `is_open` the probability of one of the newest cell's walls, and records its answer. The
+// north wall has to come first.
+fn InverseLaplacian.decide(edit self, side: Side, is_open: fn(F64) -> Bool) {
+  // These are the voltages when one amp flows in at the neighbor and out at the newest cell.
+  edit update = @updates[Int(side)]
+  subtract(@neighbors[Int(side)].values, @newest.values, edit update.vector)
+  probability = update.vector[@neighbors[Int(side)].slot] - update.vector[@newest.slot]
+  update.scale = if is_open(probability) { -1.0 / probability } else { 1.0 / (1.0 - probability) }
 
-  // These are the voltages when one amp flows in at a and out at b.
-  @window.read_row(a, edit @voltages)
-  @window.read_row(b, edit @row)
-  for slot, edit voltage in @voltages { voltage -= @row[slot] }
-  probability = @voltages[a] - @voltages[b]
+  if side == :north {
+    @neighbors[Int(Side.west)].apply(update)
+    @newest.apply(update)
+  }
+}
 
-  scale = if is_open(probability) { -1.0 / probability } else { 1.0 / (1.0 - probability) }
-  @window.add_outer(@voltages, scale)
+simd fn subtract(left: [F64], right: [F64], edit out: [F64]) {
+  require left.size == out.size, right.size == out.size
+
+  for strip in 0..out.size / blocks.strip_rows {
+    var line = blocks.line_at(left, strip)
+    other = blocks.line_at(right, strip)
+    for k in 0..8 { line[k] -= other[k] }
+    blocks.set_line(edit out, strip, line)
+  }
 }

@@ -2,6 +2,7 @@
 //
 // A cell needs a product of the matrix with a vector, and then up to two rank-one updates. The
 // updates are put off until the next product, so that one pass over the matrix does all three.
+// Until then, the three rows that a cell's walls need are kept up to date by themselves.
 import ./blocks {
   Line, Slots, band_rows, line_at, plus_product, set_line, strip_rows, strip_start, times,
 }
@@ -10,20 +11,123 @@ import ./blocks {
 // indexed by the pair of rows, and then by the band of columns.
 type Block = [[Line; 2]; 4]
 
-// Adds `down[i] * across[j]` to each entry (i, j).
-type Update { down: List<F64>, across: List<F64> }
-
-// Only the first `pending` updates count.
-pub type Window { slots: Slots, blocks: List<Block>, updates: [Update; 2], pending: Size }
-  where pending <= 2
+pub type Window { slots: Slots, blocks: List<Block> }
 
 pub fn Window.zeros(slots: Slots) -> Window {
-  zeros = List.filled(blocks.vector_size(slots), 0.0)
-  Window {
-    slots,
-    blocks: List.filled(strip_start(blocks.strip_count(slots)), [[[0.0; 8]; 2]; 4]),
-    updates: [Update { down: zeros, across: zeros }, Update { down: zeros, across: zeros }],
-    pending: 0,
+  Window { slots, blocks: List.filled(strip_start(blocks.strip_count(slots)), [[[0.0; 8]; 2]; 4]) }
+}
+
+// A rank-one update, which adds `vector[i] * scale * vector[j]` to each entry (i, j). With a scale
+// of 0, it changes nothing.
+pub data Update { vector: List<F64>, scale: F64 }
+
+// A copy of one of the matrix's rows.
+pub data Row { slot: Size, values: List<F64> }
+
+// The entries in later bands are mirror images, so their factors trade places.
+pub simd fn Row.apply(edit self, update: Update) {
+  edit values = @values[..]
+  (vector, scale, strip) = (update.vector[..values.size], [update.scale; 8], @slot / strip_rows)
+  own = [vector[@slot]; 8]
+  direct = times(own, scale)
+  for other in 0..strip {
+    set_line(
+      edit values,
+      other,
+      plus_product(line_at(values, other), direct, line_at(vector, other)),
+    )
+  }
+
+  (before, across) = (line_at(values, strip), line_at(vector, strip))
+  set_line(
+    edit values,
+    strip,
+    blocks.own_strip(
+      @slot % strip_rows,
+      direct: plus_product(before, direct, across),
+      mirrored: plus_product(before, times(across, scale), own),
+    ),
+  )
+
+  for other in strip + 1..values.size / strip_rows {
+    down = times(line_at(vector, other), scale)
+    set_line(edit values, other, plus_product(line_at(values, other), down, own))
+  }
+}
+
+// Applies the updates, and then sets `out` to the product of the matrix and the vector.
+pub simd fn Window.multiply(edit self, updates: [Update; 2], vector: [F64], edit out: [F64]) {
+  require vector.size == blocks.vector_size(@slots), out.size == vector.size
+
+  whole_strips = @slots / strip_rows
+  for strip in 0..whole_strips {
+    sweep(edit @blocks[strip_start(strip)..], strip, 4, updates, vector, edit out)
+  }
+
+  if @slots % strip_rows != 0 {
+    sweep(edit @blocks[strip_start(whole_strips)..], whole_strips, 2, updates, vector, edit out)
+  }
+}
+
+// Replaces a row, and so the matching column too, and reads two others. The new row's diagonal
+// entry is first set to `base` plus the row's dot product with `weights`.
+//
+// Each addition in that sum waits for the last, and the reads and writes fill the gaps.
+pub simd fn Window.replace_row(
+  edit self,
+  edit row: Row,
+  base: F64,
+  weights: [F64],
+  edit others: [Row; 2],
+) {
+  require row.slot < @slots, others.all(other => other.slot < @slots)
+
+  var diagonal = base
+  for strip in 0..blocks.strip_count(@slots) {
+    line = line_at(row.values, strip)
+    for term in times(line_at(weights, strip), line) { diagonal += term }
+    @write_line(row.slot, strip, line)
+    for k in 0..2 {
+      set_line(edit others[k].values, strip, @read_line(others[k].slot, strip))
+    }
+  }
+
+  row.values[row.slot] = diagonal
+  (strip, lane) = (row.slot / strip_rows, row.slot % strip_rows)
+  entry(edit @blocks[strip_start(strip) + strip], lane, lane) = diagonal
+  for edit other in others { other.values[row.slot] = row.values[other.slot] }
+}
+
+// A row's entries in one strip of columns.
+inline fn Window.read_line(self, row: Size, columns: Size) -> Line {
+  (strip, lane) = (row / strip_rows, row % strip_rows)
+  var line = [0.0; 8]
+  if columns > strip {
+    block = @blocks[strip_start(columns) + strip]
+    for k in 0..8 { line[k] = entry(block, k, lane) }
+  } else if columns < strip or lane >= band_rows {
+    block = @blocks[strip_start(strip) + columns]
+    for k in 0..8 { line[k] = entry(block, lane, k) }
+  } else {
+    block = @blocks[strip_start(strip) + strip]
+    for k in 0..8 {
+      line[k] = if k < 4 { entry(block, lane, k) } else { entry(block, k, lane) }
+    }
+  }
+
+  line
+}
+
+inline fn Window.write_line(edit self, row: Size, columns: Size, line: Line) {
+  (strip, lane) = (row / strip_rows, row % strip_rows)
+  if columns <= strip {
+    edit block = @blocks[strip_start(strip) + columns]
+    for k in 0..8 { entry(edit block, lane, k) = line[k] }
+  }
+
+  if columns >= strip {
+    edit block = @blocks[strip_start(columns) + strip]
+    for k in 0..8 { entry(edit block, k, lane) = line[k] }
   }
 }
 
@@ -31,78 +135,6 @@ inline fn entry(block: Block, row: Size, column: Size) -> edit F64 {
   require row < strip_rows, column < strip_rows
 
   block[row / 2][column / 4][row % 2 * 4 + column % 4]
-}
-
-pub simd fn Window.read_row(self, row: Size, edit out: [F64]) {
-  require row < @slots, out.size == blocks.vector_size(@slots)
-
-  (strip, lane) = (row / strip_rows, row % strip_rows)
-  for other, block in @blocks[strip_start(strip)..][..strip + 1] {
-    edit values = out[other * strip_rows..][..strip_rows]
-    for k in 0..8 { values[k] = entry(block, lane, k) }
-  }
-
-  if lane < band_rows {
-    diagonal = @blocks[strip_start(strip) + strip]
-    for k in 4..8 { out[strip * strip_rows + k] = entry(diagonal, k, lane) }
-  }
-
-  for other in strip + 1..out.size / strip_rows {
-    block = @blocks[strip_start(other) + strip]
-    edit values = out[other * strip_rows..][..strip_rows]
-    for k in 0..8 { values[k] = entry(block, k, lane) }
-  }
-
-  for update in @updates[..@pending] {
-    blocks.update_row(edit out, row, update.down, update.across)
-  }
-}
-
-// Replaces a row, and so the matching column too. It has to follow a product directly.
-pub simd fn Window.write_row(edit self, row: Size, values: [F64]) {
-  require @pending == 0, row < @slots, values.size == blocks.vector_size(@slots)
-
-  (strip, lane) = (row / strip_rows, row % strip_rows)
-  for other, edit block in @blocks[strip_start(strip)..][..strip + 1] {
-    line = values[other * strip_rows..][..strip_rows]
-    for k in 0..8 { entry(edit block, lane, k) = line[k] }
-  }
-
-  for other in strip..values.size / strip_rows {
-    edit block = @blocks[strip_start(other) + strip]
-    line = values[other * strip_rows..][..strip_rows]
-    for k in 0..8 { entry(edit block, k, lane) = line[k] }
-  }
-}
-
-// The rank-one update: adds `scale * vector[i] * vector[j]` to each entry (i, j). At most two can
-// come between one product and the next.
-pub simd fn Window.add_outer(edit self, vector: [F64], scale: F64) {
-  require @pending < 2, vector.size == blocks.vector_size(@slots)
-
-  edit update = @updates[@pending]
-  edit down = update.down[..vector.size]
-  edit across = update.across[..vector.size]
-  for i, value in vector { (down[i], across[i]) = (value * scale, value) }
-  @pending += 1
-}
-
-// Sets `out` to the product of the matrix and the vector.
-pub simd fn Window.multiply(edit self, vector: [F64], edit out: [F64]) {
-  require vector.size == blocks.vector_size(@slots), out.size == vector.size
-
-  // Adding zeros changes nothing.
-  for edit update in @updates[@pending..] { update.down.fill(0.0) }
-  @pending = 0
-
-  whole_strips = @slots / strip_rows
-  for strip in 0..whole_strips {
-    sweep(edit @blocks[strip_start(strip)..], strip, 4, @updates, vector, edit out)
-  }
-
-  if @slots % strip_rows != 0 {
-    sweep(edit @blocks[strip_start(whole_strips)..], whole_strips, 2, @updates, vector, edit out)
-  }
 }
 
 // Updates the first `pairs` pairs of rows in a strip, and adds their part of the product to `out`.
@@ -117,10 +149,10 @@ inline fn sweep(
   require pairs <= 4, strip < strip_blocks.size
 
   end = (strip + 1) * strip_rows
-  (first, second, weights) = (updates[0].across[..end], updates[1].across[..end], vector[..end])
+  (first, second, weights) = (updates[0].vector[..end], updates[1].vector[..end], vector[..end])
   edit out = product[..end]
-  first_down = by_pairs(line_at(updates[0].down, strip))
-  second_down = by_pairs(line_at(updates[1].down, strip))
+  first_down = by_pairs(times(line_at(first, strip), [updates[0].scale; 8]))
+  second_down = by_pairs(times(line_at(second, strip), [updates[1].scale; 8]))
   weights_down = by_pairs(line_at(weights, strip))
 
   // Each row's four sums start in its own band.
