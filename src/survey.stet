@@ -1,6 +1,5 @@
 // The walk over a garden's walls. Encoding and decoding both take this one, so they meet the same
 // chances, rounded in the same way.
-import graph { UnionFind }
 import ./coder { Chance }
 import ./garden { Garden, Wall }
 import ./laplacian
@@ -12,10 +11,10 @@ import ./maze { Maze }
 // Whether a wall is forced is settled exactly, and never by its probability, so rounding can't rule
 // out a possible wall or allow an impossible one.
 pub fn walk(garden: Garden, is_open: nonblocking fn(Wall, Chance) -> Bool) -> Maze {
-  var links = Links.new(garden), answers = List<Bool>()
+  var frontier = Frontier.new(garden), answers = List<Bool>()
   laplacian.decide_walls(garden, (wall, probability) => {
-    answer = links.forced_answer(wall) else is_open(wall, coder.to_chance(probability))
-    links.record(wall, answer)
+    answer = frontier.forced_answer(wall) else is_open(wall, coder.to_chance(probability))
+    frontier.record(wall, answer)
     answers.push(answer)
     answer
   })
@@ -29,32 +28,53 @@ pub fn walk(garden: Garden, is_open: nonblocking fn(Wall, Chance) -> Bool) -> Ma
   }
 }
 
-// The cells that are joined by openings so far, and the posts that are joined by hedges.
-type Links { garden: Garden, cells: UnionFind, posts: UnionFind }
+// Which of the cells that still have an undecided wall are joined by openings. There's at most one
+// such cell in each column. Joined cells form a ring, from west to east and back around. Routes
+// can't cross, so cells in neighboring columns are joined just if one follows the other in a ring.
+type Frontier { last_row: Size, next: List<u32>, previous: List<u32> }
 
-fn Links.new(garden: Garden) -> Links {
-  var posts = UnionFind.new()
-  for post in 0..garden.post_count() {
-    if garden.is_outer_post(post) { _ = posts.union(0, post) }
-  }
-
-  Links { garden, cells: UnionFind.new(), posts }
+fn Frontier.new(garden: Garden) -> Frontier {
+  alone = List.filled_by(garden.width, x => u32(x))
+  Frontier { last_row: garden.height - 1, next: alone, previous: alone }
 }
 
-// An opening between joined cells would make a loop, and a hedge between joined posts would seal
-// cells off. Returns none if the wall can be either.
-fn Links.forced_answer(edit self, wall: Wall) -> Bool? {
-  if are_joined(edit @cells, @garden.cells_beside(wall)) { return false }
-  if are_joined(edit @posts, @garden.posts_of(wall)) { return true }
+// An opening between joined cells would make a loop. A hedge would seal cells off if this is the
+// earlier cell's last wall, and it's alone in its ring. Returns none if the wall can be either.
+fn Frontier.forced_answer(self, wall: Wall) -> Bool? {
+  x = wall.x
+  match wall.side {
+    :north => if @next[x] == x { return true }
+    :west => {
+      if @next[x - 1] == x { return false }
+      if wall.y == @last_row and @next[x - 1] == x - 1 { return true }
+    }
+  }
+
   none
 }
 
-fn Links.record(edit self, wall: Wall, is_open: Bool) {
-  (one, other) = if is_open { @garden.cells_beside(wall) } else { @garden.posts_of(wall) }
-  edit sets = if is_open { @cells } else { @posts }
-  _ = sets.union(one, other)
+// A new cell takes the place of the one to its north, and so that one's ring too if they're joined.
+fn Frontier.record(edit self, wall: Wall, is_open: Bool) {
+  x = wall.x
+  match wall.side {
+    :north => if not is_open { @leave_ring(x) }
+    :west => {
+      if is_open {
+        @link(@previous[x], @next[x - 1])
+        @link(x - 1, x)
+      }
+
+      if wall.y == @last_row { @leave_ring(x - 1) }
+    }
+  }
 }
 
-fn are_joined(edit sets: UnionFind, pair: (Size, Size)) -> Bool {
-  sets.find(pair.0) == sets.find(pair.1)
+fn Frontier.leave_ring(edit self, x: Size) {
+  @link(@previous[x], @next[x])
+  @link(x, x)
+}
+
+fn Frontier.link(edit self, from: Size, to: Size) {
+  @next[from] = u32(to)
+  @previous[to] = u32(from)
 }
