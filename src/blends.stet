@@ -59,32 +59,27 @@ pub fn Segment.resistance_of(self, cell: Size) -> F64 {
 // Shows `visit` the blends of every cell but the first, which is grounded, in order.
 pub fn each_segment(garden: Garden, slots: Slots, pacing: Pacing, visit: nonblocking fn(Segment)) {
   course = Course { garden, slots, segment_cells: pacing.laps * slots }
-  var snapshots = first_pass(course, pacing.radix)
-  var current = course.blank_segment()
-  var first = snapshots.swap_remove(1) else Conductances.zeros(slots)
-  course.record(0, edit first, edit current)
+  var store = Store { course, snapshots: first_pass(course, pacing.radix), spares: [] }
+  var recorder = store.job_from_snapshot(0), current = course.blank_segment()
+  course.record(0, edit recorder.conductances, edit current)
   if course.segment_count() == 1 { return visit(current) }
 
+  store.recycle(take recorder.conductances)
   var next = course.blank_segment()
   for index in 0..course.segment_count() - 1 {
-    var jobs: List<Job> = [Job.taking(index + 1, edit snapshots, some(take next))]
-    for stride in [Size(1), pacing.radix] {
-      segment = swept_segment(index, stride, pacing.radix) else continue
-      if segment >= course.segment_count() { continue }
-      is_kept = (segment + 1) % stride == 0
-      jobs.push(if is_kept { Job { segment } } else { Job.taking(segment, edit snapshots, none) })
-    }
-
+    var sweeps = store.sweeps_during(index, pacing.radix)
+    recorder = store.job_from_snapshot(index + 1)
     _ = parallel.both_complete(
       () => visit(current),
-      () => jobs.parallel_each((_, edit job) => job.run(course, snapshots)),
+      () => parallel.both_complete(
+        () => course.record(recorder.segment, edit recorder.conductances, edit next),
+        () => sweeps.parallel_each((_, edit sweep) => sweep.run(course, store.snapshots)),
+      ),
     )
 
-    next = take current
-    current = jobs[0].blends.take() else panic("the recorder has the blends")
-    for edit job in jobs[1..] {
-      snapshots[job.segment] = job.conductances.take() else panic("a job leaves its conductances")
-    }
+    swap(edit current, edit next)
+    store.recycle(take recorder.conductances)
+    for sweep in take sweeps { store.snapshots[sweep.segment] = sweep.conductances }
   }
 
   visit(current)
@@ -122,29 +117,56 @@ fn swept_segment(index: Size, stride: Size, radix: Size) -> Size? {
   if done < span - stride { index + 2 * (span - done) - 1 } else { none }
 }
 
-// A segment to eliminate. With no conductances, it starts from a copy of the snapshot after it.
-type Job { segment: Size, conductances: Conductances? = none, blends: Segment? = none }
+// Large buffers are all made on the caller's thread and used again, since each thread's heap would
+// hold on to what it had freed.
+type Store { course: Course, snapshots: Snapshots, spares: List<Conductances> }
+
+// A segment to eliminate. If `needs_copy`, the conductances are a spare, and the snapshot after the
+// segment has yet to be copied into them.
+type Job { segment: Size, conductances: Conductances, needs_copy: Bool = false }
+
+const sweep_count = 2
+
+fn Store.sweeps_during(edit self, index: Size, radix: Size) -> List<Job> {
+  var sweeps = List<Job>()
+  for level in 0..sweep_count {
+    stride = radix.pow(level)
+    segment = swept_segment(index, stride, radix) else continue
+    if segment >= @course.segment_count() { continue }
+
+    // A snapshot at the end of a stride is needed again.
+    if (segment + 1) % stride == 0 and segment + 1 < @course.segment_count() {
+      spare = @spares.pop() else Conductances.zeros(@course.slots)
+      sweeps.push(Job { segment, conductances: spare, needs_copy: true })
+    } else {
+      sweeps.push(@job_from_snapshot(segment))
+    }
+  }
+
+  sweeps
+}
 
 // Makes a job that uses up the snapshot after its segment.
-fn Job.taking(segment: Size, edit snapshots: Snapshots, take blends: Segment?) -> Job {
-  Job { segment, conductances: snapshots.swap_remove(segment + 1), blends }
+fn Store.job_from_snapshot(edit self, segment: Size) -> Job {
+  if segment + 1 == @course.segment_count() {
+    return Job { segment, conductances: Conductances.zeros(@course.slots) }
+  }
+
+  conductances = @snapshots.swap_remove(segment + 1) else panic("snapshots are made in time")
+  Job { segment, conductances }
+}
+
+fn Store.recycle(edit self, take conductances: Conductances) {
+  if @spares.size < sweep_count { @spares.push(conductances) }
 }
 
 fn Job.run(edit self, course: Course, snapshots: Snapshots) {
-  var conductances = @conductances.take()
-    else if @segment + 1 == course.segment_count() {
-      Conductances.zeros(course.slots)
-    } else {
-      copy (snapshots.get(@segment + 1) else panic("a snapshot is made before it's needed"))
-    }
-
-  if edit @blends is some(blends) {
-    course.record(@segment, edit conductances, edit blends)
-  } else {
-    course.skip(@segment, edit conductances)
+  if @needs_copy {
+    @conductances.copy_from(snapshots.get(@segment + 1) else panic("snapshots are made in time"))
   }
 
-  @conductances = conductances
+  (start, end) = course.cells_of(@segment)
+  @conductances.eliminate(course.garden, start, end, _ => {})
 }
 
 // A garden's cells, cut into segments.
@@ -165,11 +187,6 @@ fn Course.blank_segment(self) -> Segment {
     weights: List.filled(cells * vector_size, 0.0),
     resistances: List.filled(cells, 0.0),
   }
-}
-
-fn Course.skip(self, segment: Size, edit conductances: Conductances) {
-  (start, end) = @cells_of(segment)
-  conductances.eliminate(@garden, start, end, _ => {})
 }
 
 fn Course.record(self, segment: Size, edit conductances: Conductances, edit out: Segment) {

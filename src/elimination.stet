@@ -133,6 +133,12 @@ pub fn Conductances.zeros(slots: Slots) -> Conductances {
   Conductances { slots, strips: Strips.zeros(0, blocks.strip_count(slots)) }
 }
 
+pub fn Conductances.copy_from(edit self, other: Conductances) {
+  require other.slots == @slots
+
+  @strips.blocks.copy_from(other.strips.blocks)
+}
+
 // Eliminates the cells from `start` up to `end`, the last first, and shows `visit` each panel.
 pub fn Conductances.eliminate(edit self, garden: Garden, start: Size, end: Size, visit: fn(Panel)) {
   var panel = Panel.new(@slots), rest = end
