@@ -52,6 +52,8 @@ type Choices { answers: List<Bool>, chances: List<u32> }
 
 fn choices_in(maze: Maze) -> Choices {
   var choices = Choices { answers: [], chances: [] }
+  choices.answers.reserve(maze.garden.wall_count())
+  choices.chances.reserve(maze.garden.wall_count())
   walked = survey.walk(maze.garden, (wall, chance) => {
     is_open = maze.is_open(wall)
     choices.answers.push(is_open)

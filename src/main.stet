@@ -4,7 +4,7 @@ import ./alphabet
 import ./drawing
 import ./garden { Garden, Length }
 import ./inscription
-import ./maze
+import ./maze { Maze }
 import ./nursery
 import ./plan
 
@@ -25,6 +25,9 @@ Grow is cli.Cli
 
 fn read_input(file: cli.File?) -> List<u8> { io.reader_or_stdin(file?.path()).read_all() }
 
+// The plan's text is freed before any work on the maze begins.
+fn read_plan(file: cli.File?) -> Maze { plan.read(read_input(file)) }
+
 // Returns what the command prints.
 fn run(command: Command) -> Text {
   match command {
@@ -33,8 +36,8 @@ fn run(command: Command) -> Text {
         else fail cli.invalid("gatepost", "the garden has too many posts to number")
       plan.write(nursery.grow(garden, options.seed else Random.below(Int.max_value())))
     }
-    :draw(file) => drawing.draw(plan.read(read_input(file)))
-    :encode(file) => inscription.encode(plan.read(read_input(file))) + "\n"
+    :draw(file) => drawing.draw(read_plan(file))
+    :encode(file) => inscription.encode(read_plan(file)) + "\n"
     :decode(file) => plan.write(inscription.decode(read_input(file)))
   }
 }

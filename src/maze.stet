@@ -45,9 +45,14 @@ pub fn Maze.is_open(self, wall: Wall) -> Bool {
 
 // Swaps rows with columns.
 pub fn Maze.transposed(self) -> Maze {
-  Maze.build(@garden.transposed(), wall => @is_open(wall.transposed())) catch _ {
-    panic("a maze's mirror image is a maze")
-  }
+  // A maze's mirror image is a maze, so there's nothing to check.
+  garden = @garden.transposed()
+  var openings = List.filled(@openings.size, false)
+  garden.each_wall(wall => {
+    openings[position(garden, wall)] = @is_open(wall.transposed())
+  })
+
+  Maze { garden, openings }
 }
 
 fn position(garden: Garden, wall: Wall) -> Size { 2 * garden.cell(wall.x, wall.y) + Int(wall.side) }

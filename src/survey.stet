@@ -12,6 +12,7 @@ import ./maze { Maze }
 // out a possible wall or allow an impossible one.
 pub fn walk(garden: Garden, is_open: nonblocking fn(Wall, Chance) -> Bool) -> Maze {
   var frontier = Frontier.new(garden), answers = List<Bool>()
+  answers.reserve(garden.wall_count())
   laplacian.decide_walls(garden, (wall, probability) => {
     answer = frontier.forced_answer(wall) else is_open(wall, coder.to_chance(probability))
     frontier.record(wall, answer)
