@@ -3,8 +3,8 @@
 // A maze's probabilities multiply to one over the number of mazes, so the code has as many letters
 // as that number has digits in base 26.
 import ./alphabet { Illegible, Letter }
-import ./coder { Decoder, Encoder }
-import ./garden { Garden }
+import ./coder { Chance, Decoder, Encoder }
+import ./garden { Garden, Wall }
 import ./header
 import ./maze { Maze }
 import ./survey
@@ -12,7 +12,7 @@ import ./survey
 pub fn encode(maze: Maze) -> Text {
   tested claim decodes_to(result, maze)
 
-  choices = if is_wide(maze.garden) { choices_in(maze.transposed()) } else { choices_in(maze) }
+  choices = choices_in(maze)
   var encoder = Encoder.new()
   for i, chance in choices.chances { encoder.put(choices.answers[i], chance) }
   inscription = alphabet.spell(header.write(maze.garden) + encoder.finish())
@@ -29,19 +29,29 @@ pub fn encode(maze: Maze) -> Text {
 pub fn decode(inscription: [u8]) -> Maze {
   letters = alphabet.read(inscription)
   (garden, body) = header.read(letters)
-  if is_wide(garden) {
-    decode_walls(garden.transposed(), body).transposed()
-  } else {
-    decode_walls(garden, body)
-  }
+  var decoder = Decoder.new(body)
+
+  // A few stray letters mustn't start the work of a vast garden. A corridor has no choices to read,
+  // however long it is, so its code can be judged at once.
+  if body.size < min_letters(garden) { fail Illegible.too_short }
+  if min(garden.width, garden.height) == 1 { decoder.finish() }
+
+  maze = walk_upright(garden, (_, chance) => decoder.get(chance))
+  decoder.finish()
+  maze
 }
 
 fn decodes_to(inscription: Str, maze: Maze) -> Bool {
   (decode(inscription) == maze) catch _ { false }
 }
 
-// An update costs the square of the width, so a wide garden is coded as its transpose.
-fn is_wide(garden: Garden) -> Bool { garden.width > garden.height }
+// An update costs the square of the width, so a wide garden is walked as its transpose.
+fn walk_upright(garden: Garden, is_open: nonblocking fn(Wall, Chance) -> Bool) -> Maze {
+  if garden.width <= garden.height { return survey.walk(garden, is_open) }
+  survey
+    .walk(garden.transposed(), (wall, chance) => is_open(wall.transposed(), chance))
+    .transposed()
+}
 
 // Running a hedge either north or west from each inner post always makes a maze, so each post needs
 // at least a bit. A letter holds less than five.
@@ -54,7 +64,7 @@ fn choices_in(maze: Maze) -> Choices {
   var choices = Choices { answers: [], chances: [] }
   choices.answers.reserve(maze.garden.wall_count())
   choices.chances.reserve(maze.garden.wall_count())
-  walked = survey.walk(maze.garden, (wall, chance) => {
+  walked = walk_upright(maze.garden, (wall, chance) => {
     is_open = maze.is_open(wall)
     choices.answers.push(is_open)
     choices.chances.push(u32(chance))
@@ -79,17 +89,4 @@ fn reads_back(inscription: Str, garden: Garden, choices: Choices) -> Bool {
   } catch _ {
     false
   }
-}
-
-fn decode_walls(garden: Garden, body: [Letter]) -> Maze {
-  var decoder = Decoder.new(body)
-
-  // A few stray letters mustn't start the work of a vast garden. A corridor has no choices to read,
-  // however long it is, so its code can be judged at once.
-  if body.size < min_letters(garden) { fail Illegible.too_short }
-  if garden.width == 1 { decoder.finish() }
-
-  maze = survey.walk(garden, (_, chance) => decoder.get(chance))
-  decoder.finish()
-  maze
 }

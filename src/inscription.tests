@@ -1,4 +1,3 @@
-import ./garden { Wall }
 import ./kirchhoff
 import ./nursery
 import ./plan
