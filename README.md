@@ -42,14 +42,26 @@ from the inverse Laplacian, worked out in 64-bit floats and rounded to 32 bits, 
 
 Only a window of the inverse is kept, about one row of cells wide (src/laplacian.stet), and a garden
 is turned so that its rows are the shorter way. With `s` as the shorter side, each cell takes about
-`s²` steps and `8s` bytes. On one core of a recent Xeon:
+`s²` steps, in one vectorized pass over the window (src/window.stet). A new cell's row comes from
+eliminating the empty garden backward (src/elimination.stet). That's done once on up to four cores
+(src/crew.stet), keeping a few snapshots, and then again piece by piece, just ahead of the walk and
+on other cores (src/blends.stet).
 
-| Garden | Letters | Encode | Decode | Memory |
-|-|-:|-:|-:|-:|
-| 30 by 30 | 310 | 3 ms | 3 ms | under 15 MB |
-| 100 by 100 | 3,529 | 0.1 s | 0.05 s | under 15 MB |
-| 500 by 500 | 89,223 | 59 s | 30 s | 970 MB |
-| 1,000,000 by 2 | 404,218 | 0.9 s | 0.4 s | 130 MB |
+The order of the floating-point operations is part of the format, and src/plain.tests spells it
+out. It doesn't depend on the number of cores or the width of the vectors.
+
+Encoding and decoding take about the same time. On four cores of a recent Xeon, with AVX-512:
+
+| Garden | Letters | Time | Memory |
+|-|-:|-:|-:|
+| 30 by 30 | 310 | 3 ms | 2 MB |
+| 100 by 100 | 3,529 | 0.03 s | 3 MB |
+| 400 by 200 | 28,480 | 0.65 s | 8 MB |
+| 300 by 300 | 32,059 | 1.5 s | 13 MB |
+| 500 by 500 | 89,223 | 11 s | 34 MB |
+| 1,000,000 by 2 | 404,218 | 0.4 s | 38 MB |
+
+A 300 by 300 garden takes 2.5 s on one core (`STET_CORES=1`), and 2.1 s on four with only AVX2.
 
 ## How sure it is
 
@@ -60,15 +72,19 @@ is turned so that its rows are the shorter way. With `s` as the shorter side, ea
 - No letters can crash the reading of a header.
 
 **Checked on every run:**
-- `encode` decodes its own inscription, and prints it only if the very same maze comes back.
+- `encode` reads its own letters back, with the chances that it used, and prints them only if they
+  give the same size and answers, and those answers make the very same maze. It doesn't work the
+  chances out a second time.
 - Every maze that's read, grown or decoded is checked for loops and sealed-off cells.
 
 **Only tested:**
-- That `encode`'s check always passes, and that the code has as many letters as the number of mazes
-  has digits in base 26: for every maze up to 3 by 3, and for random and formal ones beyond that.
+- That `decode` gives back the maze that was encoded, and that the code has as many letters as the
+  number of mazes has digits in base 26: for every maze up to 3 by 3, and for random and formal ones
+  beyond that.
 - That the probabilities are right, and that just the forced walls go uncoded, against exact
   determinants.
+- That the tuned probabilities match a plain version's to the last bit, however the work is cut up.
 - That the check for loops and sealed-off cells is right, on every layout up to 3 by 3.
-- That a 30 by 30 and a 200 by 150 inscription never change, that damaged input is refused or spells
-  a maze of its own, and that `grow` makes each 3 by 3 maze equally often.
+- That five inscriptions, from 30 by 30 to 300 by 300, never change, that damaged input is refused
+  or spells a maze of its own, and that `grow` makes each 3 by 3 maze equally often.
 - Reading, writing and drawing plans.

@@ -20,7 +20,7 @@ pub data Run { first_cell: Size, strip: Size, first_lane: Size, end_lane: Size }
   where first_lane < end_lane <= strip_rows
 
 // The longest run that's among the cells from `start` up to `end`, and has the last of them.
-pub fn last_run(slots: Slots, start: Size, end: Size) -> Run {
+fn last_run(slots: Slots, start: Size, end: Size) -> Run {
   require start < end
 
   slot = (end - 1) % slots

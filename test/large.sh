@@ -40,5 +40,6 @@ winding() {
 check "3875885593 32060"
 winding 400 200 > plan
 check "2213804122 28481"
+STET_CORES=1 "$PROGRAM" decode inscription | cmp - plan
 "$PROGRAM" grow 37 9000 --seed 1 > plan
 check "1819797713 116741"
