@@ -13,7 +13,24 @@ pub table Illegible | message: LogLine {
   too_large         | "its garden has too many posts to number"
 }
 
+// The letters in some text, whatever else it has.
+pub spec fn letters_in(text: [u8]) -> [Letter] {
+  last = text.last() else return []
+  before = letters_in(text[..text.size - 1])
+  match last {
+    'A'..='Z' => before + [Letter(last - 'A')]
+    'a'..='z' => before + [Letter(last - 'a')]
+    else => before
+  }
+}
+
+pub spec fn is_legible(text: [u8]) -> Bool {
+  every byte in text { byte.is_letter() or byte.is_space() }
+}
+
 pub fn spell(letters: [Letter]) -> Text {
+  claim is_legible(result) and letters_in(result) == letters
+
   var text = ""
   for letter in letters { text.push('A' + letter) }
   text
@@ -21,6 +38,9 @@ pub fn spell(letters: [Letter]) -> Text {
 
 // Ignores case and white space, since a carving runs over many lines.
 pub fn read(text: [u8]) -> List<Letter> {
+  claim succeeds == is_legible(text)
+  claim if succeeds { result == letters_in(text) }
+
   var letters = List<Letter>()
   for byte in text {
     match byte {
