@@ -1,7 +1,5 @@
 import random
 
-data Choice { is_yes: Bool, chance: Chance }
-
 fn encode(choices: [Choice]) -> List<Letter> {
   var encoder = Encoder.new()
   for choice in choices { encoder.put(choice.is_yes, choice.chance) }
