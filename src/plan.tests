@@ -1,4 +1,5 @@
-import ./samples
+import ./nursery
+import ./samples { SmallLength }
 
 const sample = """
   +--+--+--+
@@ -20,6 +21,33 @@ test "a plan's hedges are read from the right places" {
 test "every small maze's plan reads back" {
   for maze in samples.all_mazes(Garden { width: each(1..=3), height: each(1..=3) }) {
     expect read(write(maze)) == maze
+  }
+}
+
+test "a grown maze's plan reads back, and is refused with any one wall changed" (
+  width: SmallLength,
+  height: SmallLength,
+  seed: Int,
+  pick: u16,
+) {
+  maze = nursery.grow(Garden { width, height }, seed)
+  var plan = write(maze).into_bytes()
+  expect read(plan) == maze
+
+  walls = samples.walls_of(maze.garden)
+  if walls.is_empty() { return }
+  wall = walls[Int(pick) % walls.size]
+  line_size = 3 * width + 2
+  post = 2 * wall.y * line_size + 3 * wall.x
+  match wall.side {
+    :north => plan[post + 1..post + 3].fill(if maze.is_open(wall) { '-' } else { ' ' })
+    :west => plan[post + line_size] = if maze.is_open(wall) { '|' } else { ' ' }
+  }
+
+  if maze.is_open(wall) {
+    expect read(plan) fails :sealed_off(_, _)
+  } else {
+    expect read(plan) fails :loop_through(_, _)
   }
 }
 
