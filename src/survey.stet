@@ -4,6 +4,7 @@ import ./coder { Chance }
 import ./garden { Garden, Wall }
 import ./laplacian
 import ./maze { Maze }
+import ./rings { Rings }
 
 // Asks `is_open` about each wall that could still go either way, with its chance of being open, and
 // returns the maze that the answers make.
@@ -30,24 +31,21 @@ pub fn walk(garden: Garden, is_open: nonblocking fn(Wall, Chance) -> Bool) -> Ma
 }
 
 // Which of the cells that still have an undecided wall are joined by openings. There's at most one
-// such cell in each column. Joined cells form a ring, from west to east and back around. Routes
-// can't cross, so cells in neighboring columns are joined just if one follows the other in a ring.
-type Frontier { last_row: Size, next: List<u32>, previous: List<u32> }
+// such cell in each column.
+type Frontier { last_row: Size, rings: Rings }
 
 fn Frontier.new(garden: Garden) -> Frontier {
-  alone = List.filled_by(garden.width, x => u32(x))
-  Frontier { last_row: garden.height - 1, next: alone, previous: alone }
+  Frontier { last_row: garden.height - 1, rings: Rings.new(u32(garden.width)) }
 }
 
 // An opening between joined cells would make a loop. A hedge would seal cells off if this is the
 // earlier cell's last wall, and it's alone in its ring. Returns none if the wall can be either.
 fn Frontier.forced_answer(self, wall: Wall) -> Bool? {
-  x = wall.x
   match wall.side {
-    :north => if @next[x] == x { return true }
+    :north => if @rings.is_alone(wall.x) { return true }
     :west => {
-      if @next[x - 1] == x { return false }
-      if wall.y == @last_row and @next[x - 1] == x - 1 { return true }
+      if @rings.joins_west(wall.x) { return false }
+      if wall.y == @last_row and @rings.is_alone(wall.x - 1) { return true }
     }
   }
 
@@ -56,26 +54,11 @@ fn Frontier.forced_answer(self, wall: Wall) -> Bool? {
 
 // A new cell takes the place of the one to its north, and so that one's ring too if they're joined.
 fn Frontier.record(edit self, wall: Wall, is_open: Bool) {
-  x = wall.x
   match wall.side {
-    :north => if not is_open { @leave_ring(x) }
+    :north => if not is_open { @rings.leave(wall.x) }
     :west => {
-      if is_open {
-        @link(@previous[x], @next[x - 1])
-        @link(x - 1, x)
-      }
-
-      if wall.y == @last_row { @leave_ring(x - 1) }
+      if is_open { @rings.merge_west(wall.x) }
+      if wall.y == @last_row { @rings.leave(wall.x - 1) }
     }
   }
-}
-
-fn Frontier.leave_ring(edit self, x: Size) {
-  @link(@previous[x], @next[x])
-  @link(x, x)
-}
-
-fn Frontier.link(edit self, from: Size, to: Size) {
-  @next[from] = u32(to)
-  @previous[to] = u32(from)
 }
