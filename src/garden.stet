@@ -31,6 +31,15 @@ pub fn Garden.post_count(self) -> Size { (@width + 1) * (@height + 1) }
 pub fn Garden.cell(self, x: Int, y: Int) -> Size { y * @width + x }
 pub fn Garden.post(self, x: Int, y: Int) -> Size { y * (@width + 1) + x }
 
+pub fn Garden.has(self, wall: Wall) -> Bool { 0 <= wall.x < @width and 0 <= wall.y < @height }
+
+// Numbers the north and west sides of all the cells, including those in the outer hedge.
+pub fn Garden.position(self, wall: Wall) -> Size { 2 * @cell(wall.x, wall.y) + Int(wall.side) }
+
+pub fn Wall.is_outer(self) -> Bool {
+  if @side == :north { @y == 0 } else { @x == 0 }
+}
+
 // The two cells that a wall lies between, the earlier one first.
 pub fn Garden.cells_beside(self, wall: Wall) -> (Size, Size) {
   later = @cell(wall.x, wall.y)
@@ -58,14 +67,11 @@ pub fn Garden.is_outer_post(self, post: Size) -> Bool {
 // outer hedge is left out.
 pub fn Garden.each_wall<E>(self, visit: fn(Wall) fails E) {
   for y in 0..@height {
-    for x in 0..@width { @each_wall_of(x, y, visit) }
+    for x in 0..@width {
+      if y > 0 { visit(Wall { x, y, side: :north }) }
+      if x > 0 { visit(Wall { x, y, side: :west }) }
+    }
   }
-}
-
-// Visits the walls between cell (x, y) and the cells before it.
-pub fn Garden.each_wall_of<E>(self, x: Int, y: Int, visit: fn(Wall) fails E) {
-  if y > 0 { visit(Wall { x, y, side: :north }) }
-  if x > 0 { visit(Wall { x, y, side: :west }) }
 }
 
 // Swaps rows with columns.

@@ -17,17 +17,23 @@ import ./blocks { Slots }
 import ./garden { Garden, Side, Wall }
 import ./window { Row, Update, Window }
 
-// Gives `is_open` each wall and its probability of being open, in the order of `Garden.each_wall`.
-// Each answer has to leave some maze possible.
+// Gives `is_open` each wall and its probability of being open, in the order of their positions
+// from the second cell on. That includes the outer hedge, whose probability is 0. Each answer has
+// to leave some maze possible.
 pub fn decide_walls(garden: Garden, is_open: nonblocking fn(Wall, F64) -> Bool) {
   slots = (garden.width + 1).round_up(blocks.band_rows)
   var inverse = InverseLaplacian.new(garden.width, slots)
   blends.each_segment(garden, slots, Pacing.suited_to(garden, slots), segment => {
     for cell in segment.start..segment.end {
       inverse.admit(cell, segment.weights_of(cell), segment.resistance_of(cell))
-      garden.each_wall_of(cell % garden.width, cell / garden.width, wall => {
-        inverse.decide(wall.side, probability => is_open(wall, probability))
-      })
+      for side in Side.all {
+        wall = Wall { x: cell % garden.width, y: cell / garden.width, side }
+        if wall.is_outer() {
+          _ = is_open(wall, 0.0)
+        } else {
+          inverse.decide(side, probability => is_open(wall, probability))
+        }
+      }
     }
   })
 }

@@ -4,20 +4,32 @@ import ./nursery
 import ./plain
 import ./samples { SmallLength }
 
+// The probability that each wall between two cells is given, on the way to this maze.
+fn probabilities(maze: Maze) -> List<F64> {
+  var found = List<F64>(), walls = List<Wall>()
+  decide_walls(maze.garden, (wall, probability) => {
+    if not wall.is_outer() {
+      found.push(probability)
+      walls.push(wall)
+    }
+
+    maze.is_open(wall)
+  })
+
+  expect walls == samples.walls_of(maze.garden)
+  found
+}
+
 test "each probability is the exact share of the mazes that remain" (seed: Int) {
   for (width, height) in [(1, 4), (4, 1), (2, 7), (3, 3), (4, 5), (5, 4), (7, 3), (9, 2)] {
     garden = Garden { width, height }
     maze = nursery.grow(garden, seed)
-    var decided = List<Bool>()
-    decide_walls(garden, (wall, probability) => {
-      share = F64(kirchhoff.count_mazes(garden, decided + [true]))
-        / F64(kirchhoff.count_mazes(garden, decided))
+    answers = samples.walls_of(garden).map(wall => maze.is_open(wall))
+    for i, probability in probabilities(maze) {
+      share = F64(kirchhoff.count_mazes(garden, answers[..i] + [true]))
+        / F64(kirchhoff.count_mazes(garden, answers[..i]))
       expect (probability - share).abs() < 1e-13
-      decided.push(maze.is_open(wall))
-      maze.is_open(wall)
-    })
-
-    expect decided == samples.walls_of(garden).map(wall => maze.is_open(wall))
+    }
   }
 }
 
@@ -25,23 +37,13 @@ test "errors don't build up: a large maze's probabilities multiply to one over t
   (width, height) = each((30, 30), (2, 3000))
   garden = Garden { width, height }
   maze = nursery.grow(garden, 1)
+  walls = samples.walls_of(garden)
   var information = 0.0
-  decide_walls(garden, (wall, probability) => {
-    information -= (if maze.is_open(wall) { probability } else { 1.0 - probability }).ln()
-    maze.is_open(wall)
-  })
+  for i, probability in probabilities(maze) {
+    information -= (if maze.is_open(walls[i]) { probability } else { 1.0 - probability }).ln()
+  }
 
   expect (information - kirchhoff.log_maze_count(garden)).abs() < 1e-9
-}
-
-fn probabilities(maze: Maze) -> List<F64> {
-  var found = List<F64>()
-  decide_walls(maze.garden, (wall, probability) => {
-    found.push(probability)
-    maze.is_open(wall)
-  })
-
-  found
 }
 
 test "the probabilities match the plain version's to the last bit" (

@@ -83,6 +83,10 @@ pub spec fn Layout.then(self, is_open: Bool) -> Layout {
   Layout { ..self, openings: @openings + [is_open] }
 }
 
+pub spec fn Layout.extends(self, start: Layout) -> Bool {
+  @garden == start.garden and start.openings.is_prefix_of(@openings)
+}
+
 // As it was when only `count` walls were decided.
 pub spec fn Layout.first(self, count: Int) -> Layout {
   require 0 <= count <= @openings.size

@@ -63,16 +63,16 @@ pub fn Maze.build<E>(garden: Garden, is_open: fn(Wall) -> Bool fails E) -> Maze 
   garden.each_wall(wall => {
     invariant Layout { garden, openings }.is_complete()
 
-    openings[position(garden, wall)] = is_open(wall)
+    openings[garden.position(wall)] = is_open(wall)
   })
 
   Maze.from_openings(garden, openings)
 }
 
 pub fn Maze.is_open(self, wall: Wall) -> Bool {
-  require 0 <= wall.x < @garden.width, 0 <= wall.y < @garden.height
+  require @garden.has(wall)
 
-  @openings[position(@garden, wall)]
+  @openings[@garden.position(wall)]
 }
 
 // Swaps rows with columns.
@@ -98,5 +98,3 @@ pub fn Maze.transposed(self) -> Maze {
   proof layout.transposed_maze_is_maze(@layout())
   Maze { garden, openings }
 }
-
-fn position(garden: Garden, wall: Wall) -> Size { 2 * garden.cell(wall.x, wall.y) + Int(wall.side) }
