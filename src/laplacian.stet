@@ -82,13 +82,31 @@ fn InverseLaplacian.decide(edit self, side: Side, is_open: fn(F64) -> Bool) {
   edit update = @updates[Int(side)]
   subtract(@neighbors[Int(side)].values, @newest.values, edit update.vector)
   probability = update.vector[@neighbors[Int(side)].slot] - update.vector[@newest.slot]
-  update.scale = if is_open(probability) { -1.0 / probability } else { 1.0 / (1.0 - probability) }
+  update.scale = update_scale(probability, is_open(probability)) else precision_is_lost()
 
   if side == :north {
     @neighbors[Int(Side.west)].apply(update)
     @newest.apply(update)
   }
 }
+
+// In exact arithmetic, a possible answer has at least 1 / (width + 3) of the mazes that remain.
+// That's far above this, since a garden's shorter side is under 2^16.
+const min_share = 1e-9
+
+// One over the probability of the answer, negated for an opening. A forced wall's probability is 0
+// or 1, so this returns none for the answer that it can't have, as it does for a NaN.
+fn update_scale(probability: F64, is_open: Bool) -> F64? {
+  // An infinity or a NaN would spread through the window, and silently spoil every later chance.
+  claim if result is some(scale) { 0.49 <= scale.abs() <= 1.01e9 }
+  claim if 1e-8 <= probability <= 1.0 - 1e-8 { result is not none }
+
+  share = if is_open { probability } else { 1.0 - probability }
+  if not (min_share <= share <= 2.0) { return none }
+  if is_open { -1.0 / share } else { 1.0 / share }
+}
+
+pub fn precision_is_lost() -> never { panic("rounding has spoiled a wall's probability") }
 
 simd fn subtract(left: [F64], right: [F64], edit out: [F64]) {
   require left.size == out.size, right.size == out.size

@@ -1,3 +1,5 @@
+import random
+import ./frontier { Frontier }
 import ./kirchhoff
 import ./maze { Maze }
 import ./nursery
@@ -58,4 +60,47 @@ test "the probabilities match the plain version's to the last bit" (
 test "so they do in a wider garden, however its width falls among the bands" {
   maze = nursery.grow(Garden { width: each(15..=32), height: 5 }, 1)
   expect probabilities(maze) == plain.probabilities(maze)
+}
+
+// Ways to answer the walls that aren't forced. A fixed habit leads to the most lopsided odds.
+type Habit = open | hedge | unlikelier | likelier | teeth | rungs | at_random
+
+test "every answer's probability is far from 0, and a forced one's is 1" {
+  habit = each(Habit.all)
+  (width, height) = each((1, 50), (2, 2000), (40, 40), (90, 4))
+  garden = Garden { width, height }
+  var frontier = Frontier.new(garden), rng = random.new(1)
+  decide_walls(garden, (wall, probability) => {
+    forced = frontier.forced_answer(wall)
+    if forced is some(answer) {
+      expect (probability - F64(Int(answer))).abs() < 1e-12
+    } else {
+      least = 1.0 / F64(width + 3)
+      expect least <= probability <= 1.0 - least
+    }
+
+    is_open = forced else match habit {
+      :open => true
+      :hedge => false
+      :unlikelier => probability < 0.5
+      :likelier => probability > 0.5
+      :teeth => wall.side == :north
+      :rungs => wall.side == :west
+      :at_random => rng.chance(0.5)
+    }
+
+    frontier.record(wall, is_open)
+    is_open
+  })
+}
+
+test "a certain answer is divided by 1" {
+  expect update_scale(1.0, true) == -1.0 and update_scale(0.0, false) == 1.0
+  expect update_scale(0.25, true) == -4.0 and update_scale(0.75, false) == 4.0
+}
+
+test "an impossible answer, or a probability that isn't a number, never reaches the division" {
+  expect update_scale(each(0.0, -0.0, 1e-16, -0.5), true) is none
+  expect update_scale(each(1.0, 1.0 - 1e-16, 1.5), false) is none
+  expect update_scale(each(F64.nan(), F64.infinity(), -F64.infinity()), each(true, false)) is none
 }
