@@ -9,6 +9,8 @@
 //   `radix` segments, and the near one leaves one at every segment.
 //
 // About `3 * radix` snapshots are alive at once, which is enough for `radix^3` segments.
+part proofs/blends
+
 import parallel
 import ./blocks { Slots }
 import ./elimination { Conductances }
@@ -56,33 +58,74 @@ pub fn Segment.resistance_of(self, cell: Size) -> F64 {
   @resistances[cell - @start]
 }
 
-// Shows `visit` the blends of every cell but the first, which is grounded, in order.
-pub fn each_segment(garden: Garden, slots: Slots, pacing: Pacing, visit: nonblocking fn(Segment)) {
+// The blends of every cell but the first, which is grounded, a segment at a time. `current` is
+// segment `index`, and `next` is room for the one after it.
+pub type Blends {
+  store: Store,
+  radix: Size,
+  index: Size,
+  pub readonly current: Segment,
+  next: Segment,
+}
+
+pub fn Blends.suited_to(garden: Garden) -> Blends {
+  claim result.is_replayed(garden) and result.current.start == 1
+
+  slots = blocks.slots_for(garden.width)
+  Blends.new(garden, slots, Pacing.suited_to(garden, slots))
+}
+
+fn Blends.new(garden: Garden, slots: Slots, pacing: Pacing) -> Blends {
+  claim result.is_for(garden) and result.index == 0
+
   course = Course { garden, slots, segment_cells: pacing.laps * slots }
   var store = Store { course, snapshots: first_pass(course, pacing.radix), spares: [] }
-  var recorder = store.job_from_snapshot(0), current = course.blank_segment()
+  var recorder = store.job_from_snapshot(0), current = course.blank_segment(0)
   course.record(0, edit recorder.conductances, edit current)
-  if course.segment_count() == 1 { return visit(current) }
-
   store.recycle(take recorder.conductances)
-  var next = course.blank_segment()
-  for index in 0..course.segment_count() - 1 {
-    var sweeps = store.sweeps_during(index, pacing.radix)
-    recorder = store.job_from_snapshot(index + 1)
-    _ = parallel.both_complete(
-      () => visit(current),
-      () => parallel.both_complete(
-        () => course.record(recorder.segment, edit recorder.conductances, edit next),
-        () => sweeps.parallel_each((_, edit sweep) => sweep.run(course, store.snapshots)),
-      ),
-    )
+  Blends { store, radix: pacing.radix, index: 0, current, next: course.blank_segment(1) }
+}
 
-    swap(edit current, edit next)
-    store.recycle(take recorder.conductances)
-    for sweep in take sweeps { store.snapshots[sweep.segment] = sweep.conductances }
+// Shows `visit` the current segment, while other cores work out the next. Returns false if there's
+// no next one.
+pub inline fn Blends.advance(edit self, visit: nonblocking fn(Segment)) -> Bool {
+  if @is_at_end() {
+    visit(@current)
+    return false
   }
 
-  visit(current)
+  var round = @store.start_round(@index, @radix)
+  _ = parallel.both_complete(() => visit(@current), () => round.run(@store, edit @next))
+  @finish_round(round)
+  true
+}
+
+pub fn Blends.is_at_end(self) -> Bool { @index + 1 >= @store.course.segment_count() }
+
+fn Blends.finish_round(edit self, take round: Round) {
+  @index += 1
+  swap(edit @current, edit @next)
+  @store.recycle(take round.recorder.conductances)
+  for sweep in take round.sweeps { @store.snapshots[sweep.segment] = sweep.conductances }
+}
+
+// What the other cores do while the caller has one segment.
+type Round { recorder: Job, sweeps: List<Job> }
+
+fn Store.start_round(edit self, index: Size, radix: Size) -> Round {
+  claim result.recorder.segment == index + 1 and @course == old @course
+
+  sweeps = @sweeps_during(index, radix)
+  Round { recorder: @job_from_snapshot(index + 1), sweeps }
+}
+
+fn Round.run(edit self, store: Store, edit next: Segment) {
+  claim (next.start, next.end) == store.course.cells_of(old @recorder.segment)
+
+  _ = parallel.both_complete(
+    () => store.course.record(@recorder.segment, edit @recorder.conductances, edit next),
+    () => @sweeps.parallel_each((_, edit sweep) => sweep.run(store.course, store.snapshots)),
+  )
 }
 
 // Snapshot `n` has the conductances once segment `n` and those after it have been eliminated.
@@ -170,7 +213,7 @@ fn Job.run(edit self, course: Course, snapshots: Snapshots) {
 }
 
 // A garden's cells, cut into segments.
-type Course { garden: Garden, slots: Slots, segment_cells: Size where it > 0 }
+type Course { garden: Garden, slots: Slots, segment_cells: Size where it > 1 }
 
 fn Course.segment_count(self) -> Size { @garden.cell_count().ceil_div(@segment_cells) }
 
@@ -178,8 +221,10 @@ fn Course.cells_of(self, segment: Size) -> (Size, Size) {
   (max(segment * @segment_cells, 1), min((segment + 1) * @segment_cells, @garden.cell_count()))
 }
 
-fn Course.blank_segment(self) -> Segment {
-  (cells, vector_size) = (min(@segment_cells, @garden.cell_count()), blocks.vector_size(@slots))
+// Has room for this segment's blends, or any later one's.
+fn Course.blank_segment(self, segment: Size) -> Segment {
+  cells = (@garden.cell_count() - segment * @segment_cells).clamp(0, @segment_cells)
+  vector_size = blocks.vector_size(@slots)
   Segment {
     start: 0,
     end: 0,
@@ -190,6 +235,8 @@ fn Course.blank_segment(self) -> Segment {
 }
 
 fn Course.record(self, segment: Size, edit conductances: Conductances, edit out: Segment) {
+  claim (out.start, out.end) == @cells_of(segment)
+
   (start, end) = @cells_of(segment)
   (out.start, out.end) = (start, end)
   size = out.vector_size

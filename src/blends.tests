@@ -3,14 +3,17 @@ import ./plain
 fn check(garden: Garden, pacing: Pacing) {
   (slots, expected) = ((garden.width + 1).round_up(blocks.band_rows), plain.blends(garden))
   var found = List<plain.Blend>(), next_cell = 1
-  each_segment(garden, slots, pacing, segment => {
-    expect segment.start == next_cell
-    next_cell = segment.end
-    for cell in segment.start..segment.end {
-      weights = copy segment.weights_of(cell)[..slots]
-      found.push(plain.Blend { weights, resistance: segment.resistance_of(cell) })
-    }
-  })
+  var blends = Blends.new(garden, slots, pacing), has_more = true
+  while has_more {
+    has_more = blends.advance(segment => {
+      expect segment.start == next_cell
+      next_cell = segment.end
+      for cell in segment.start..segment.end {
+        weights = copy segment.weights_of(cell)[..slots]
+        found.push(plain.Blend { weights, resistance: segment.resistance_of(cell) })
+      }
+    })
+  }
 
   expect found == expected[1..]
 }

@@ -17,6 +17,9 @@ pub type Line = [F64; 8]
 // The size of a matrix: a whole number of bands.
 pub type Slots = Size where it > 0 and it % band_rows == 0
 
+// Room for a cell, the one to its north, and all those between them.
+pub fn slots_for(width: Size) -> Slots { (width + 1).round_up(band_rows) }
+
 pub fn strip_count(slots: Slots) -> Size { slots.ceil_div(strip_rows) }
 pub fn vector_size(slots: Slots) -> Size { strip_count(slots) * strip_rows }
 

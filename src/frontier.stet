@@ -14,9 +14,8 @@ pub type Frontier { garden: Garden, openings: List<Bool>, rings: Rings }
 
 pub spec fn Frontier.layout(self) -> Layout { Layout { garden: @garden, openings: @openings } }
 
-// The first cell has only the outer hedge to its north and west, so this starts at the second.
 pub fn Frontier.new(garden: Garden) -> Frontier {
-  claim result.layout() == Layout { garden, openings: [false, false] }
+  claim result.layout() == Layout.start(garden)
 
   var openings: List<Bool> = [false, false]
   openings.reserve(2 * garden.cell_count() - 2)

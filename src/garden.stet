@@ -36,6 +36,13 @@ pub fn Garden.has(self, wall: Wall) -> Bool { 0 <= wall.x < @width and 0 <= wall
 // Numbers the north and west sides of all the cells, including those in the outer hedge.
 pub fn Garden.position(self, wall: Wall) -> Size { 2 * @cell(wall.x, wall.y) + Int(wall.side) }
 
+pub fn Garden.wall_at(self, position: Size) -> Wall {
+  claim if position < 2 * @cell_count() { @has(result) and @position(result) == position }
+
+  cell = position / 2
+  Wall { x: cell % @width, y: cell / @width, side: if position % 2 == 0 { :north } else { :west } }
+}
+
 pub fn Wall.is_outer(self) -> Bool {
   if @side == :north { @y == 0 } else { @x == 0 }
 }

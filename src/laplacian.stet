@@ -12,35 +12,33 @@
 // update cost width^2 steps, where the whole inverse would take (width * height)^2.
 //
 // As in blocks.stet, the order of the floating-point operations is part of the format.
-import ./blends { Pacing }
+part proofs/laplacian
+
+import ./blends { Blends, Segment }
 import ./blocks { Slots }
 import ./garden { Garden, Side, Wall }
+import ./layout { Layout }
 import ./window { Row, Update, Window }
 
 // Gives `is_open` each wall and its probability of being open, in the order of their positions
 // from the second cell on. That includes the outer hedge, whose probability is 0. Each answer has
 // to leave some maze possible.
 pub fn decide_walls(garden: Garden, is_open: nonblocking fn(Wall, F64) -> Bool) {
-  slots = (garden.width + 1).round_up(blocks.band_rows)
-  var inverse = InverseLaplacian.new(garden.width, slots)
-  blends.each_segment(garden, slots, Pacing.suited_to(garden, slots), segment => {
-    for cell in segment.start..segment.end {
-      inverse.admit(cell, segment.weights_of(cell), segment.resistance_of(cell))
-      for side in Side.all {
-        wall = Wall { x: cell % garden.width, y: cell / garden.width, side }
-        if wall.is_outer() {
-          _ = is_open(wall, 0.0)
-        } else {
-          inverse.decide(side, probability => is_open(wall, probability))
-        }
+  var inverse = InverseLaplacian.new(garden), pending = Blends.suited_to(garden), has_more = true
+  while has_more {
+    has_more = pending.advance(
+      segment => for position in 2 * segment.start..2 * segment.end {
+        wall = garden.wall_at(position)
+        probability = inverse.measure(wall, segment)
+        inverse.decide(wall, probability, is_open(wall, probability))
       }
-    }
-  })
+    )
+  }
 }
 
 // A cell's row in the window, its slot, is its number modulo the window's size.
-type InverseLaplacian {
-  width: Size,
+pub type InverseLaplacian {
+  garden: Garden,
   slots: Slots,
   window: Window,
   newest: Row,
@@ -51,11 +49,12 @@ type InverseLaplacian {
 }
 
 // The first cell is grounded, so its row is all zeros.
-fn InverseLaplacian.new(width: Size, slots: Slots) -> InverseLaplacian {
+fn InverseLaplacian.new(garden: Garden) -> InverseLaplacian {
+  slots = blocks.slots_for(garden.width)
   zeros = List.filled(blocks.vector_size(slots), 0.0)
   (row, update) = (Row { slot: 0, values: zeros }, Update { vector: zeros, scale: 0.0 })
   InverseLaplacian {
-    width,
+    garden,
     slots,
     window: Window.zeros(slots),
     newest: row,
@@ -69,22 +68,35 @@ fn InverseLaplacian.admit(edit self, cell: Size, weights: [F64], resistance: F64
   @window.multiply(@updates, weights, edit @newest.values)
   for edit update in @updates { update.scale = 0.0 }
 
-  @neighbors[Int(Side.north)].slot = (cell - @width).floor_mod(@slots)
+  @neighbors[Int(Side.north)].slot = (cell - @garden.width).floor_mod(@slots)
   @neighbors[Int(Side.west)].slot = @newest.slot
   @newest.slot = cell % @slots
   @window.replace_row(edit @newest, resistance, weights, edit @neighbors)
 }
 
-// Gives `is_open` the probability of one of the newest cell's walls, and records its answer. The
-// north wall has to come first.
-fn InverseLaplacian.decide(edit self, side: Side, is_open: fn(F64) -> Bool) {
-  // These are the voltages when one amp flows in at the neighbor and out at the newest cell.
-  edit update = @updates[Int(side)]
-  subtract(@neighbors[Int(side)].values, @newest.values, edit update.vector)
-  probability = update.vector[@neighbors[Int(side)].slot] - update.vector[@newest.slot]
-  update.scale = update_scale(probability, is_open(probability)) else precision_is_lost()
+// Returns the next wall's probability of being open. The segment has to have the wall's cell.
+fn InverseLaplacian.measure(edit self, wall: Wall, segment: Segment) -> F64 {
+  if wall.side == :north {
+    cell = @garden.cell(wall.x, wall.y)
+    @admit(cell, segment.weights_of(cell), segment.resistance_of(cell))
+  }
 
-  if side == :north {
+  if wall.is_outer() { return 0.0 }
+
+  // These are the voltages when one amp flows in at the neighbor and out at the newest cell.
+  neighbor = @neighbors[Int(wall.side)]
+  edit voltages = @updates[Int(wall.side)].vector
+  subtract(neighbor.values, @newest.values, edit voltages)
+  voltages[neighbor.slot] - voltages[@newest.slot]
+}
+
+// Records the answer for the wall that was just measured.
+fn InverseLaplacian.decide(edit self, wall: Wall, probability: F64, is_open: Bool) {
+  if wall.is_outer() { return }
+
+  edit update = @updates[Int(wall.side)]
+  update.scale = update_scale(probability, is_open) else precision_is_lost()
+  if wall.side == :north {
     @neighbors[Int(Side.west)].apply(update)
     @newest.apply(update)
   }

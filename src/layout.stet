@@ -1,7 +1,7 @@
 // What it means to be a maze, for claims to use. None of this is compiled.
 part proofs/groups, proofs/mirror
 
-import ./garden { Garden }
+import ./garden { Garden, Wall }
 
 // Whether each wall is open, by its position: cell n's north wall is at 2n, and its west wall is at
 // 2n + 1. Walls past the end of the list are undecided, and no route goes through them.
@@ -76,6 +76,14 @@ pub spec fn is_inner(garden: Garden, position: Int) -> Bool {
 // The cell on the north or west side of a wall.
 pub spec fn cell_before(garden: Garden, position: Int) -> Int {
   position / 2 - if position % 2 == 0 { garden.width } else { 1 }
+}
+
+// The first cell has only the outer hedge to its north and west, so a walk starts at the second.
+pub spec fn Layout.start(garden: Garden) -> Layout { Layout { garden, openings: [false, false] } }
+
+// Whether this is the next wall to decide.
+pub spec fn Layout.is_at(self, wall: Wall) -> Bool {
+  @garden.has(wall) and @garden.position(wall) == @openings.size
 }
 
 // Decides the next wall.
