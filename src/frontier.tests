@@ -34,7 +34,7 @@ fn are_joined(edit sets: UnionFind, pair: (Size, Size)) -> Bool {
   sets.find(pair.0) == sets.find(pair.1)
 }
 
-test "a frontier finds the same forced walls as the plain version" (
+test "the forced walls are the plain version's, and any other answers make a maze" (
   width: SmallLength,
   height: SmallLength,
   seed: Int,
@@ -42,7 +42,7 @@ test "a frontier finds the same forced walls as the plain version" (
   garden = Garden { width, height }
   var rng = random.new(seed)
   for openness in [0.0, 0.2, 0.5, 0.8, 1.0] {
-    var frontier = Frontier.new(garden), links = Links.new(garden)
+    var frontier = Frontier.new(garden), links = Links.new(garden), answers = List<(Wall, Bool)>()
     for cell in 1..garden.cell_count() {
       for side in Side.all {
         wall = Wall { x: cell % width, y: cell / width, side }
@@ -51,7 +51,11 @@ test "a frontier finds the same forced walls as the plain version" (
         is_open = expected else rng.chance(openness)
         frontier.record(wall, is_open)
         links.record(wall, is_open)
+        answers.push((wall, is_open))
       }
     }
+
+    maze = frontier.finish()
+    expect answers.all(((wall, is_open)) => maze.is_open(wall) == is_open)
   }
 }

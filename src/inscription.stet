@@ -2,91 +2,102 @@
 //
 // A maze's probabilities multiply to one over the number of mazes, so the code has as many letters
 // as that number has digits in base 26.
-import ./alphabet { Illegible, Letter }
-import ./coder { Chance, Decoder, Encoder }
-import ./garden { Garden, Wall }
+import ./alphabet { Illegible, Letter, letters_in }
+import ./coder
+import ./garden { Garden }
 import ./header
+import ./layout { Layout }
 import ./maze { Maze }
 import ./survey
 
 pub fn encode(maze: Maze) -> Text {
-  tested claim decodes_to(result, maze)
+  // Every inscription decodes to the very same maze, and is never refused.
+  claim if decodes_to(result, maze) returns is_same { is_same }
+  claim alphabet.is_legible(result) and spells(letters_in(result), maze)
 
-  choices = choices_in(maze)
-  var encoder = Encoder.new()
-  for i, chance in choices.chances { encoder.put(choices.answers[i], chance) }
-  inscription = alphabet.spell(header.write(maze.garden) + encoder.finish())
-
-  // A carving can't be corrected. Each chance depends only on the answers before it, so a decoder
-  // that gets the same answers from these chances takes the same walk.
-  if not reads_back(inscription, maze.garden, choices) {
-    panic("the inscription doesn't decode to its maze")
+  code = if is_wide(maze.garden) {
+    survey.write_code(maze.transposed())
+  } else {
+    survey.write_code(maze)
   }
 
-  inscription
+  // A code's length depends on the values of its chances, which no proof follows.
+  if code.size < min_letters(maze.garden) { panic("decode would refuse the code as too short") }
+  alphabet.spell(header.write(maze.garden) + code)
 }
 
 pub fn decode(inscription: [u8]) -> Maze {
+  // It accepts each maze's own letters, and no others.
+  claim every maze: Maze {
+    if alphabet.is_legible(inscription) and spells(letters_in(inscription), maze) {
+      succeeds and result == maze
+    }
+  }
+
+  claim if succeeds { spells(letters_in(inscription), result) }
+
   letters = alphabet.read(inscription)
-  (garden, body) = header.read(letters)
-  var decoder = Decoder.new(body)
+  (garden, code) = header.read(letters)
+  prove every maze: Maze {
+    spells(letters, maze) == (maze.garden == garden and is_code_of(code, maze))
+  }
 
-  // A few stray letters mustn't start the work of a vast garden. A corridor has no choices to read,
-  // however long it is, so its code can be judged at once.
-  if body.size < min_letters(garden) { fail Illegible.too_short }
-  if min(garden.width, garden.height) == 1 { decoder.finish() }
+  // A few stray letters mustn't start the work of a vast garden.
+  if code.size < min_letters(garden) { fail Illegible.too_short }
 
-  maze = walk_upright(garden, (_, chance) => decoder.get(chance))
-  decoder.finish()
-  maze
+  prove every maze: Maze {
+    upright(maze).is_maze() and maze.layout().transposed().transposed() == maze.layout()
+  } by {
+    layout.transposed_maze_is_maze(maze.layout())
+    layout.transposing_twice(maze.layout())
+  }
+
+  if is_wide(garden) {
+    survey.read_code(garden.transposed(), code).transposed()
+  } else {
+    survey.read_code(garden, code)
+  }
 }
 
 fn decodes_to(inscription: Str, maze: Maze) -> Bool {
   (decode(inscription) == maze) catch _ { false }
 }
 
-// An update costs the square of the width, so a wide garden is walked as its transpose.
-fn walk_upright(garden: Garden, is_open: nonblocking fn(Wall, Chance) -> Bool) -> Maze {
-  if garden.width <= garden.height { return survey.walk(garden, is_open) }
-  survey
-    .walk(garden.transposed(), (wall, chance) => is_open(wall.transposed(), chance))
-    .transposed()
+// Apart from case and white space, whatever `decode` accepts is what `encode` writes for its maze.
+pub proof fn maze_has_one_inscription(inscription: [u8]) {
+  claim if decode(inscription) returns maze and encode(maze) returns own {
+    letters_in(own) == letters_in(inscription)
+  }
+
+  if decode(inscription) returns maze and encode(maze) returns own {
+    spelling_is_unique(letters_in(own), letters_in(inscription), maze)
+  }
 }
+
+// An update costs the square of the width, so a wide garden is walked as its transpose.
+fn is_wide(garden: Garden) -> Bool { garden.width > garden.height }
 
 // Running a hedge either north or west from each inner post always makes a maze, so each post needs
 // at least a bit. A letter holds less than five.
 fn min_letters(garden: Garden) -> Int { (garden.width - 1) * (garden.height - 1) / 5 }
 
-// The walls that could go either way, with whether each is open and the chance that it had.
-type Choices { answers: List<Bool>, chances: List<u32> }
-
-fn choices_in(maze: Maze) -> Choices {
-  var choices = Choices { answers: [], chances: [] }
-  choices.answers.reserve(maze.garden.wall_count())
-  choices.chances.reserve(maze.garden.wall_count())
-  walked = walk_upright(maze.garden, (wall, chance) => {
-    is_open = maze.is_open(wall)
-    choices.answers.push(is_open)
-    choices.chances.push(u32(chance))
-    is_open
-  })
-
-  if walked != maze { panic("a maze's own answers lead to another maze") }
-  choices
+spec fn spells(letters: [Letter], maze: Maze) -> Bool {
+  head = header.spelling(maze.garden)
+  head.is_prefix_of(letters) and is_code_of(letters[head.size..], maze)
 }
 
-fn reads_back(inscription: Str, garden: Garden, choices: Choices) -> Bool {
-  {
-    letters = alphabet.read(inscription)
-    (found, body) = header.read(letters)
-    var decoder = Decoder.new(body)
-    for i, chance in choices.chances {
-      if decoder.get(chance) != choices.answers[i] { return false }
-    }
+spec fn is_code_of(code: [Letter], maze: Maze) -> Bool {
+  coder.is_code(code, survey.choices_in(upright(maze))) and code.size >= min_letters(maze.garden)
+}
 
-    decoder.finish()
-    found == garden
-  } catch _ {
-    false
-  }
+spec fn upright(maze: Maze) -> Layout {
+  if is_wide(maze.garden) { maze.layout().transposed() } else { maze.layout() }
+}
+
+proof fn spelling_is_unique(one: [Letter], other: [Letter], maze: Maze) {
+  require spells(one, maze), spells(other, maze)
+  claim one == other
+
+  start = header.spelling(maze.garden).size
+  coder.code_is_unique(one[start..], other[start..], survey.choices_in(upright(maze)))
 }

@@ -1,3 +1,4 @@
+import ./garden { Wall }
 import ./kirchhoff
 import ./nursery
 import ./plan
@@ -90,14 +91,23 @@ test "a lost or extra letter is noticed, and a wrong one is refused or spells it
   expect encode(maze) == changed
 }
 
-test "encode's own check passes nothing but the right letters" (seed: Int) {
+test "nothing but the right letters decode to a maze" (seed: Int) {
   maze = nursery.grow(Garden { width: 4, height: 5 }, seed)
-  (inscription, choices) = (encode(maze), choices_in(maze))
-  expect reads_back(inscription, maze.garden, choices)
-  expect not reads_back("{inscription}A", maze.garden, choices)
+  inscription = encode(maze)
+  expect decodes_to(inscription, maze)
+  expect not decodes_to("{inscription}A", maze)
   for at in 0..inscription.size {
     other = if inscription[at] == 'B' { "C" } else { "B" }
-    expect not reads_back("{inscription[..at]}{other}{inscription[at + 1..]}", maze.garden, choices)
+    expect not decodes_to("{inscription[..at]}{other}{inscription[at + 1..]}", maze)
+  }
+}
+
+// A code is longer than the logarithm, so this shows that encode's check of its length has room.
+test "no garden has so few mazes that its codes would be refused as too short" {
+  width = each(1, 2, 3, 7, 30, 300)
+  for height in [1, 2, 3, 6, 11, 30, 300, 1000] {
+    garden = Garden { width, height }
+    expect F64(min_letters(garden)) <= 0.6 * kirchhoff.log_maze_count(garden) / F64(26).ln() + 1e-9
   }
 }
 

@@ -14,27 +14,11 @@
 // As in blocks.stet, the order of the floating-point operations is part of the format.
 part proofs/laplacian
 
-import ./blends { Blends, Segment }
+import ./blends { Segment }
 import ./blocks { Slots }
 import ./garden { Garden, Side, Wall }
 import ./layout { Layout }
 import ./window { Row, Update, Window }
-
-// Gives `is_open` each wall and its probability of being open, in the order of their positions
-// from the second cell on. That includes the outer hedge, whose probability is 0. Each answer has
-// to leave some maze possible.
-pub fn decide_walls(garden: Garden, is_open: nonblocking fn(Wall, F64) -> Bool) {
-  var inverse = InverseLaplacian.new(garden), pending = Blends.suited_to(garden), has_more = true
-  while has_more {
-    has_more = pending.advance(
-      segment => for position in 2 * segment.start..2 * segment.end {
-        wall = garden.wall_at(position)
-        probability = inverse.measure(wall, segment)
-        inverse.decide(wall, probability, is_open(wall, probability))
-      }
-    )
-  }
-}
 
 // A cell's row in the window, its slot, is its number modulo the window's size.
 pub type InverseLaplacian {
@@ -49,7 +33,7 @@ pub type InverseLaplacian {
 }
 
 // The first cell is grounded, so its row is all zeros.
-fn InverseLaplacian.new(garden: Garden) -> InverseLaplacian {
+pub fn InverseLaplacian.new(garden: Garden) -> InverseLaplacian {
   slots = blocks.slots_for(garden.width)
   zeros = List.filled(blocks.vector_size(slots), 0.0)
   (row, update) = (Row { slot: 0, values: zeros }, Update { vector: zeros, scale: 0.0 })
@@ -74,8 +58,9 @@ fn InverseLaplacian.admit(edit self, cell: Size, weights: [F64], resistance: F64
   @window.replace_row(edit @newest, resistance, weights, edit @neighbors)
 }
 
-// Returns the next wall's probability of being open. The segment has to have the wall's cell.
-fn InverseLaplacian.measure(edit self, wall: Wall, segment: Segment) -> F64 {
+// Returns the next wall's probability of being open, which is 0 in the outer hedge. Walls come in
+// the order of their positions, from the second cell on. The segment has to have the wall's cell.
+pub fn InverseLaplacian.measure(edit self, wall: Wall, segment: Segment) -> F64 {
   if wall.side == :north {
     cell = @garden.cell(wall.x, wall.y)
     @admit(cell, segment.weights_of(cell), segment.resistance_of(cell))
@@ -90,8 +75,8 @@ fn InverseLaplacian.measure(edit self, wall: Wall, segment: Segment) -> F64 {
   voltages[neighbor.slot] - voltages[@newest.slot]
 }
 
-// Records the answer for the wall that was just measured.
-fn InverseLaplacian.decide(edit self, wall: Wall, probability: F64, is_open: Bool) {
+// Records the answer for the wall that was just measured. It has to leave some maze possible.
+pub fn InverseLaplacian.decide(edit self, wall: Wall, probability: F64, is_open: Bool) {
   if wall.is_outer() { return }
 
   edit update = @updates[Int(wall.side)]

@@ -1,10 +1,25 @@
 import random
+import ./blends { Blends }
 import ./frontier { Frontier }
 import ./kirchhoff
 import ./maze { Maze }
 import ./nursery
 import ./plain
 import ./samples { SmallLength }
+
+// Takes the same steps as a Survey, and gives `is_open` each probability before it's rounded.
+fn decide_walls(garden: Garden, is_open: nonblocking fn(Wall, F64) -> Bool) {
+  var inverse = InverseLaplacian.new(garden), pending = Blends.suited_to(garden), has_more = true
+  while has_more {
+    has_more = pending.advance(
+      segment => for position in 2 * segment.start..2 * segment.end {
+        wall = garden.wall_at(position)
+        probability = inverse.measure(wall, segment)
+        inverse.decide(wall, probability, is_open(wall, probability))
+      }
+    )
+  }
+}
 
 // The probability that each wall between two cells is given, on the way to this maze.
 fn probabilities(maze: Maze) -> List<F64> {

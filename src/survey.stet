@@ -1,23 +1,175 @@
 // The walk over a garden's walls. Encoding and decoding both take this one, so they meet the same
 // chances, rounded in the same way.
-import ./coder { Chance }
+part proofs/survey
+
+import ./alphabet { Letter }
+import ./blends { Blends, Segment }
+import ./coder { Chance, Choice, Decoder, Encoder }
 import ./frontier { Frontier }
 import ./garden { Garden, Wall }
-import ./laplacian
+import ./laplacian { InverseLaplacian }
+import ./layout { Layout }
 import ./maze { Maze }
 
-// Asks `is_open` about each wall that could still go either way, with its chance of being open, and
-// returns the maze that the answers make.
-//
+// The walls that could go either way, with whether each is open and the chance that it had.
+pub spec fn choices_in(decided: Layout) -> [Choice] {
+  decreases decided.openings.size
+
+  position = decided.openings.size - 1
+  if position < 2 { return [] }
+  before = decided.first(position)
+  if frontier.forced(before) is not none { return choices_in(before) }
+  choices_in(before) + [Choice { is_yes: decided.openings[position], chance: chance_after(before) }]
+}
+
+spec fn chance_after(decided: Layout) -> Chance {
+  opaque
+
+  coder.to_chance(laplacian.probability_after(decided))
+}
+
+pub fn write_code(maze: Maze) -> List<Letter> {
+  claim coder.is_code(result, choices_in(maze.layout()))
+
+  var survey = Survey.new(maze.garden, :writing(maze, Encoder.new()))
+  survey.walk(maze.garden)
+  :writing(_, encoder) = take survey.guide else never
+  encoder.finish()
+}
+
+// Fails unless the letters are the code of one of the garden's mazes.
+pub fn read_code(garden: Garden, code: [Letter]) -> Maze {
+  claim if succeeds {
+    result.garden == garden and coder.is_code(code, choices_in(result.layout()))
+  }
+
+  claim every whole: Layout {
+    if whole.is_maze() and whole.garden == garden and coder.is_code(code, choices_in(whole)) {
+      succeeds and result.layout() == whole
+    }
+  }
+
+  // A corridor has no choices to read, however long it is, so its code can be judged at once.
+  decoder = Decoder.new(code)
+  if garden.width == 1 {
+    prove every whole: Layout {
+      if whole.garden == garden { choices_in(whole).is_empty() }
+    } by {
+      corridor_has_no_choices(whole)
+    }
+
+    decoder.finish()
+  }
+
+  var survey = Survey.new(garden, :reading(decoder))
+  survey.walk(garden)
+  spec walked = survey.frontier.layout()
+  prove survey.guide.source() == :code(code) and survey.guide.choices() == choices_in(walked)
+  proof {
+    unfold survey.guide.source()
+    unfold survey.guide.choices()
+  }
+
+  :reading(spent) = take survey.guide else never
+  prove spent.letters == code and spent.choices == choices_in(walked)
+  prove coder.leads_to(code, choices_in(walked))
+  maze = (take survey.frontier).finish()
+  prove walked.is_maze()
+  prove every whole: Layout {
+    if whole.is_maze() and whole.garden == garden and coder.is_code(code, choices_in(whole)) {
+      walked == whole
+    }
+  } by {
+    code_leads_to_one_maze(code, walked, whole)
+  }
+
+  spent.finish()
+  maze
+}
+
+// Where a walk's answers come from.
+type Guide = writing(read Maze, Encoder) | reading(Decoder)
+
+fn Guide.is_open(edit self, wall: Wall, chance: Chance) -> Bool {
+  claim @choices() == (old self).choices() + [Choice { is_yes: result, chance }]
+  claim @source() == (old self).source()
+  claim if @source() is :plan(whole) { result == whole.is_open(whole.garden.position(wall)) }
+
+  match edit self {
+    :writing(maze, encoder) => {
+      is_open = maze.is_open(wall)
+      encoder.put(is_open, chance)
+      is_open
+    }
+    :reading(decoder) => decoder.get(chance)
+  }
+}
+
+type Survey { frontier: Frontier, inverse: InverseLaplacian, guide: Guide }
+  claim @inverse.is_replayed(@frontier.layout())
+  claim @guide.choices() == choices_in(@frontier.layout())
+  claim if @guide.source() is :plan(whole) { whole.extends(@frontier.layout()) }
+
+fn Survey.new(garden: Garden, take guide: Guide) -> Survey {
+  proved require guide.choices().is_empty()
+  proved require if guide.source() is :plan(whole) { whole.garden == garden }
+  claim result.frontier.layout() == Layout.start(garden) and result.guide.source() == guide.source()
+
+  Survey { frontier: Frontier.new(garden), inverse: InverseLaplacian.new(garden), guide }
+}
+
+fn Survey.walk(edit self, garden: Garden) {
+  proved require @is_at(garden, 2)
+  claim @is_at(garden, 2 * garden.cell_count()) and @guide.source() == (old @guide).source()
+
+  var pending = Blends.suited_to(garden)
+  loop {
+    invariant pending.is_replayed(garden) and @is_at(garden, 2 * pending.current.start)
+    invariant @guide.source() == (old @guide).source()
+
+    spec before = pending
+    proof blends.segment_is_replayed(before, garden)
+    if not pending.advance(segment => @cross(garden, segment)) { return }
+    proof blends.advance_is_replayed(before, pending, garden)
+  }
+}
+
+fn Survey.cross(edit self, garden: Garden, segment: Segment) {
+  proved require segment.is_replayed(garden), @is_at(garden, 2 * segment.start)
+  proved require segment.start <= segment.end <= garden.cell_count()
+  claim @is_at(garden, 2 * segment.end) and @guide.source() == (old @guide).source()
+
+  for position in 2 * segment.start..2 * segment.end {
+    invariant @is_at(garden, position) and @guide.source() == (old @guide).source()
+
+    @decide(garden.wall_at(position), segment)
+  }
+}
+
 // Whether a wall is forced is settled exactly, and never by its probability, so rounding can't rule
 // out a possible wall or allow an impossible one.
-pub fn walk(garden: Garden, is_open: nonblocking fn(Wall, Chance) -> Bool) -> Maze {
-  var frontier = Frontier.new(garden)
-  laplacian.decide_walls(garden, (wall, probability) => {
-    answer = frontier.forced_answer(wall) else is_open(wall, coder.to_chance(probability))
-    frontier.record(wall, answer)
-    answer
-  })
+fn Survey.decide(edit self, wall: Wall, segment: Segment) {
+  spec decided = (old @frontier).layout()
+  proved require decided.is_at(wall), segment.is_replayed(decided.garden)
+  proved require 2 * segment.start <= decided.openings.size < 2 * segment.end
+  claim @is_at(decided.garden, decided.openings.size + 1)
+  claim @guide.source() == (old @guide).source()
 
-  frontier.finish()
+  probability = @inverse.measure(wall, segment)
+  spec between = @inverse
+  is_open = @frontier.forced_answer(wall) else @guide.is_open(wall, coder.to_chance(probability))
+  @frontier.record(wall, is_open)
+  @inverse.decide(wall, probability, is_open)
+  proof laplacian.step_is_replayed(
+    decided,
+    wall,
+    segment,
+    probability,
+    is_open,
+    old @inverse,
+    between,
+    @inverse,
+  )
+  proof choices_after(decided, is_open)
+  proof if @guide.source() is :plan(whole) { frontier.maze_has_forced_answer(decided, whole) }
 }

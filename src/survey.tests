@@ -2,38 +2,36 @@ import random
 import ./kirchhoff
 import ./samples { SmallLength }
 
-test "it asks about just the walls that can go either way, with their exact chances" (seed: Int) {
-  var rng = random.new(seed), asked = List<(Wall, Int)>()
-  garden = Garden { width: 1 + rng.below(5), height: 1 + rng.below(5) }
-  maze = walk(garden, (wall, chance) => {
-    asked.push((wall, chance))
-    rng.chance(0.5)
-  })
-
-  var expected = List<(Wall, Int)>(), decided = List<Bool>()
-  for wall in samples.walls_of(garden) {
-    remaining = kirchhoff.count_mazes(garden, decided)
-    open = kirchhoff.count_mazes(garden, decided + [true])
-    if 0 < open < remaining {
-      expected.push((wall, ((open << 32) + remaining / 2) / remaining))
-    }
-
-    decided.push(maze.is_open(wall))
-  }
-
-  expect asked == expected
+// Ends a code with enough further choices to bring out every digit of its interval.
+fn every_digit(take encoder: Encoder) -> List<Letter> {
+  for _ in 0..100 { encoder.put(false, 1 << 31) }
+  encoder.finish()
 }
 
-test "any answers make a maze that has them" (width: SmallLength, height: SmallLength, seed: Int) {
-  var rng = random.new(seed)
-  for openness in [0.0, 0.2, 0.8, 1.0] {
-    var answers = List<(Wall, Bool)>()
-    maze = walk(Garden { width, height }, (wall, _) => {
-      is_open = rng.chance(openness)
-      answers.push((wall, is_open))
-      is_open
-    })
+test "it codes just the walls that can go either way, with their exact chances" (seed: Int) {
+  var rng = random.new(seed), expected = Encoder.new(), decided = List<Bool>()
+  garden = Garden { width: 1 + rng.below(5), height: 1 + rng.below(5) }
+  maze = Maze.build(garden, _ => {
+    remaining = kirchhoff.count_mazes(garden, decided)
+    open = kirchhoff.count_mazes(garden, decided + [true])
+    is_open = open == remaining or (open > 0 and rng.chance(0.5))
+    if 0 < open < remaining {
+      expected.put(is_open, ((open << 32) + remaining / 2) / remaining)
+    }
 
-    expect answers.all(((wall, is_open)) => maze.is_open(wall) == is_open)
-  }
+    decided.push(is_open)
+    is_open
+  })
+
+  var survey = Survey.new(garden, :writing(maze, Encoder.new()))
+  survey.walk(garden)
+  expect survey.guide is :writing(_, encoder) and every_digit(encoder) == every_digit(expected)
+}
+
+test "any letters lead to a maze" (width: SmallLength, height: SmallLength, code: List<Letter>) {
+  garden = Garden { width, height }
+  var survey = Survey.new(garden, :reading(Decoder.new(code)))
+  survey.walk(garden)
+  maze = survey.frontier.finish()
+  expect read_code(garden, write_code(maze)) == maze
 }
