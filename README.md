@@ -47,7 +47,7 @@ eliminating the empty garden backward (src/elimination.stet). That's done once o
 (src/crew.stet), keeping a few snapshots, and then again piece by piece, just ahead of the walk and
 on other cores (src/blends.stet).
 
-The order of the floating-point operations is part of the format, and src/plain.tests spells it
+The order of the floating-point operations is part of the format, and src/plain.stet spells it
 out. It doesn't depend on the number of cores or the width of the vectors.
 
 Encoding and decoding take about the same time. On four cores of a recent Xeon, with AVX-512:

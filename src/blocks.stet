@@ -5,7 +5,7 @@
 //
 // The inscription format groups rows more finely, in bands of four. An entry whose row and column
 // are in the same band is worked out in its own right, and may differ from its mirror image in the
-// last bit. plain.tests spells that out, along with the order of every floating-point operation.
+// last bit. plain.stet spells that out, along with the order of every floating-point operation.
 // Regrouping a sum or fusing a multiplication can change what a carved inscription decodes to.
 
 pub const band_rows = 4

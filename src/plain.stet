@@ -1,6 +1,6 @@
 // The plain version of the probabilities, on whole square matrices and one step at a time. It
 // spells out the order of the floating-point operations that the inscription format depends on, so
-// the tuned code has to match it to the last bit.
+// the tuned code has to match it to the last bit. Only tests and scripts import it.
 import ./garden { Garden }
 import ./maze { Maze }
 
