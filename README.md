@@ -65,26 +65,36 @@ A 300 by 300 garden takes 2.5 s on one core (`STET_CORES=1`), and 2.1 s on four 
 
 ## How sure it is
 
-**Proved:**
-- Whatever chance a wall is given, the coder's split leaves room for both answers, and is in
-  proportion to that chance to within one part in 26^12.
-- The encoder's and the decoder's working numbers stay in their ranges.
-- No letters can crash the reading of a header.
+**Proved,** for gardens of every size:
+- Whatever `encode` writes for a maze, `decode` never refuses it, and gives back the very same maze.
+  Apart from case and white space, it accepts no other letters for that maze. This goes through the
+  real `decode`, and holds whatever the probabilities come to, as long as both directions run the
+  same program (src/inscription.stet). It says nothing of a run that stops at a check below.
+- The header and the arithmetic coder each read back what was written, and no letters can crash the
+  reading of a header (src/header.stet, src/coder.stet).
+- A set of walls is accepted just if there's exactly one route between any two cells. Every maze
+  that's read, grown, turned or decoded has that property (src/maze.stet, and src/layout.stet for
+  the definition). Finding the walls in a plan's text is only tested.
+- Rounding never rules out a possible wall. A wall goes uncoded only if no maze has the other
+  answer, and any answers about the coded walls make a maze (src/frontier.stet). Whatever chance a
+  coded wall is given, the coder leaves room for both answers, in proportion to that chance to within
+  one part in 26^12.
+- A rank-one update's scale is always a finite number, since an answer whose probability is near 0,
+  or isn't a number, is stopped before the division (src/laplacian.stet).
 
-**Checked on every run:**
-- `encode` reads its own letters back, with the chances that it used, and prints them only if they
-  give the same size and answers, and those answers make the very same maze. It doesn't work the
-  chances out a second time.
-- Every maze that's read, grown or decoded is checked for loops and sealed-off cells.
+**Checked on every run,** since no proof follows the probabilities' values. Either check would stop
+the program before it printed anything, and no input is known that fails one:
+- Each answer's probability is at least one in a billion.
+- A code isn't so short that `decode` would refuse it unread.
 
 **Only tested:**
-- That `decode` gives back the maze that was encoded, and that the code has as many letters as the
-  number of mazes has digits in base 26: for every maze up to 3 by 3, and for random and formal ones
-  beyond that.
-- That the probabilities are right, and that just the forced walls go uncoded, against exact
-  determinants.
-- That the tuned probabilities match a plain version's to the last bit, however the work is cut up.
-- That the check for loops and sealed-off cells is right, on every layout up to 3 by 3.
-- That five inscriptions, from 30 by 30 to 300 by 300, never change, that damaged input is refused
-  or spells a maze of its own, and that `grow` makes each 3 by 3 maze equally often.
-- Reading, writing and drawing plans.
+- That the probabilities are right, against exact determinants, and that they stay far from the
+  limit above in the most lopsided mazes.
+- That the code has as many letters as the number of mazes has digits in base 26: for every maze up
+  to 3 by 3, and for random and formal ones beyond that.
+- That another machine or a later version rounds in the same way. The tuned probabilities match a
+  plain version's to the last bit, however the work is cut up, and on real threads up to 500 cells
+  wide (test/last-bit.sh). Five inscriptions, from 30 by 30 to 300 by 300, never change.
+- That no letters crash `decode`, past the header.
+- That `grow` always finds a maze, and makes each 3 by 3 maze equally often.
+- Reading, writing and drawing plans, and the command line.
