@@ -14,11 +14,18 @@ pub const strip_rows = 8
 // One vector register's worth.
 pub type Line = [F64; 8]
 
-// The size of a matrix: a whole number of bands.
-pub type Slots = Size where it > 0 and it % band_rows == 0
+// The size of a matrix: a whole number of bands. A walk goes along a garden's shorter side, which
+// has at most this many posts.
+pub const max_slots = 1 << 16
+
+pub type Slots = Size where 0 < it <= max_slots and it % band_rows == 0
 
 // Room for a cell, the one to its north, and all those between them.
-pub fn slots_for(width: Size) -> Slots { (width + 1).round_up(band_rows) }
+pub fn slots_for(width: Size) -> Slots {
+  require width < max_slots
+
+  (width + 1).round_up(band_rows)
+}
 
 pub fn strip_count(slots: Slots) -> Size { slots.ceil_div(strip_rows) }
 pub fn vector_size(slots: Slots) -> Size { strip_count(slots) * strip_rows }

@@ -22,7 +22,7 @@ import ./window { Row, Update, Window }
 
 // A cell's row in the window, its slot, is its number modulo the window's size.
 pub type InverseLaplacian {
-  garden: Garden,
+  pub readonly garden: Garden,
   slots: Slots,
   window: Window,
   newest: Row,
@@ -31,9 +31,17 @@ pub type InverseLaplacian {
   neighbors: [Row; 2],
   updates: [Update; 2],
 }
+  claim @garden.width < blocks.max_slots and @slots == blocks.slots_for(@garden.width)
+  claim @window.slots == @slots and @newest.fits(@slots)
+  claim @neighbors[0].fits(@slots) and @neighbors[1].fits(@slots)
+  claim @updates[0].fits(@slots) and @updates[1].fits(@slots)
 
 // The first cell is grounded, so its row is all zeros.
 pub fn InverseLaplacian.new(garden: Garden) -> InverseLaplacian {
+  require garden.width < blocks.max_slots
+  claim result.garden == garden
+  claim never panics
+
   slots = blocks.slots_for(garden.width)
   zeros = List.filled(blocks.vector_size(slots), 0.0)
   (row, update) = (Row { slot: 0, values: zeros }, Update { vector: zeros, scale: 0.0 })
@@ -49,6 +57,10 @@ pub fn InverseLaplacian.new(garden: Garden) -> InverseLaplacian {
 
 // Brings the next cell into the window, in place of the oldest.
 fn InverseLaplacian.admit(edit self, cell: Size, weights: [F64], resistance: F64) {
+  require weights.size == blocks.vector_size(@slots)
+  claim @garden == old @garden
+  claim never panics
+
   @window.multiply(@updates, weights, edit @newest.values)
   for edit update in @updates { update.scale = 0.0 }
 
@@ -77,6 +89,9 @@ pub fn InverseLaplacian.measure(edit self, wall: Wall, segment: Segment) -> F64 
 
 // Records the answer for the wall that was just measured. It has to leave some maze possible.
 pub fn InverseLaplacian.decide(edit self, wall: Wall, probability: F64, is_open: Bool) {
+  claim @garden == old @garden
+  claim never panics except [precision_is_lost]
+
   if wall.is_outer() { return }
 
   edit update = @updates[Int(wall.side)]

@@ -11,9 +11,13 @@ import ./blocks {
 // indexed by the pair of rows, and then by the band of columns.
 type Block = [[Line; 2]; 4]
 
-pub type Window { slots: Slots, blocks: List<Block> }
+pub type Window { pub readonly slots: Slots, blocks: List<Block> }
+  claim @blocks.size == strip_start(blocks.strip_count(@slots))
 
 pub fn Window.zeros(slots: Slots) -> Window {
+  claim result.slots == slots
+  claim never panics
+
   Window { slots, blocks: List.filled(strip_start(blocks.strip_count(slots)), [[[0.0; 8]; 2]; 4]) }
 }
 
@@ -24,8 +28,18 @@ pub data Update { vector: List<F64>, scale: F64 }
 // A copy of one of the matrix's rows.
 pub data Row { slot: Size, values: List<F64> }
 
+pub spec fn Update.fits(self, slots: Slots) -> Bool { @vector.size == blocks.vector_size(slots) }
+
+pub spec fn Row.fits(self, slots: Slots) -> Bool {
+  @slot < slots and @values.size == blocks.vector_size(slots)
+}
+
 // The entries in later bands are mirror images, so their factors trade places.
 pub simd fn Row.apply(edit self, update: Update) {
+  proved require @slot < @values.size == update.vector.size, @values.size % strip_rows == 0
+  claim @slot == old @slot and @values.size == old @values.size
+  claim never panics
+
   edit values = @values[..]
   (vector, scale, strip) = (update.vector[..values.size], [update.scale; 8], @slot / strip_rows)
   own = [vector[@slot]; 8]
@@ -58,6 +72,9 @@ pub simd fn Row.apply(edit self, update: Update) {
 // Applies the updates, and then sets `out` to the product of the matrix and the vector.
 pub simd fn Window.multiply(edit self, updates: [Update; 2], vector: [F64], edit out: [F64]) {
   require vector.size == blocks.vector_size(@slots), out.size == vector.size
+  proved require updates[0].fits(@slots), updates[1].fits(@slots)
+  claim @slots == old @slots
+  claim never panics
 
   whole_strips = @slots / strip_rows
   for strip in 0..whole_strips {
@@ -81,6 +98,11 @@ pub simd fn Window.replace_row(
   edit others: [Row; 2],
 ) {
   require row.slot < @slots, others.all(other => other.slot < @slots)
+  proved require row.fits(@slots), others[0].fits(@slots), others[1].fits(@slots)
+  proved require weights.size == blocks.vector_size(@slots)
+  claim @slots == old @slots
+  claim row.fits(@slots) and others[0].fits(@slots) and others[1].fits(@slots)
+  claim never panics
 
   var diagonal = base
   for strip in 0..blocks.strip_count(@slots) {
