@@ -16,6 +16,28 @@ type Worker { strips: Strips, rows: Rows }
 // A strip's rows, as far as one worker has them: the blocks from `start` up to `end`.
 type Rows { start: Size, end: Size, blocks: List<Block> }
 
+spec fn Rows.fits(self, slots: Slots) -> Bool {
+  @start <= @end <= @blocks.size and @blocks.size == blocks.strip_count(slots)
+}
+
+spec fn Worker.fits(self, slots: Slots) -> Bool {
+  @strips.end <= blocks.strip_count(slots) and @rows.fits(slots)
+}
+
+spec fn Job.fits(self, slots: Slots, start: Int) -> Bool {
+  match self {
+    :factor(panel) => panel.fits(slots) and panel.run.is_longest(slots, start)
+    :apply(worker) => worker.fits(slots)
+  }
+}
+
+// Eliminates the cells from the last one back to `start`. The next round applies `current`.
+type Crew { slots: Slots, start: Size, jobs: List<Job>, current: Panel, handed_in: List<Rows> }
+  claim @slots > strip_rows and @current.fits(@slots) and @current.run.is_longest(@slots, @start)
+  claim @jobs.size == worker_count + 1 and @jobs[0] is :factor(_)
+  claim every job in @jobs { job.fits(@slots, @start) }
+  claim @handed_in.size == worker_count and every rows in @handed_in { rows.fits(@slots) }
+
 // Eliminates the cells from the last one back, and gives `keep` the conductances on reaching each
 // of the `stops`. Those are rising, and each is a cell in slot 0.
 pub fn take_snapshots(
@@ -24,6 +46,9 @@ pub fn take_snapshots(
   stops: [Size],
   keep: fn(Size, take Conductances),
 ) {
+  proved require every stop in stops { stop < garden.cell_count() }
+  claim never panics
+
   if blocks.strip_count(slots) < min_crew_strips {
     take_snapshots_alone(garden, slots, stops, keep)
   } else {
@@ -52,11 +77,35 @@ fn take_snapshots_with_crew(
   keep: fn(Size, take Conductances),
 ) {
   require blocks.strip_count(slots) >= 2
+  proved require every stop in stops { stop < garden.cell_count() }
 
-  start = stops.first() else return
+  var crew = Crew.new(garden, slots, stops.first() else return)
+  for stop in reverse stops {
+    invariant crew.slots == slots
+
+    var has_reached_stop = false
+    while not has_reached_stop {
+      invariant crew.slots == slots
+
+      has_reached_stop = crew.current.run.first_cell == stop
+      crew.work_round(garden)
+    }
+
+    keep(stop, crew.joined())
+  }
+}
+
+fn Crew.new(garden: Garden, slots: Slots, start: Size) -> Crew {
+  require slots > strip_rows, start < garden.cell_count()
+  claim result.slots == slots
+  claim never panics
+
   no_rows = Rows { start: 0, end: 0, blocks: List.filled(blocks.strip_count(slots), zero_block) }
-  var jobs: List<Job> = [:factor(Panel.new(slots))], handed_in = List.filled(worker_count, no_rows)
+  var jobs: List<Job> = [:factor(Panel.new(slots))]
   for i in 0..worker_count {
+    invariant jobs.size == i + 1 and jobs[0] is :factor(_)
+    invariant every job in jobs { job.fits(slots, start) }
+
     strips = Strips.zeros(share_start(slots, i), share_start(slots, i + 1))
     jobs.push(:apply(Worker { strips, rows: no_rows }))
   }
@@ -64,32 +113,39 @@ fn take_snapshots_with_crew(
   var current = Panel.new(slots)
   current.run = last_run(slots, start, garden.cell_count())
   current.factor(garden, slots)
-  for stop in reverse stops {
-    var has_reached_stop = false
-    while not has_reached_stop {
-      next = run_before(current.run, slots, start)
-      after_next = if next is some(run) { run_before(run, slots, start) } else { none }
-      jobs.parallel_each((_, edit job) => match edit job {
-        :factor(panel) => if next is some(run) {
-          panel.catch_up(run, handed_in, current)
-          panel.factor(garden, slots)
-        }
-        :apply(worker) => {
-          worker.strips.apply(current)
-          if after_next is some(run) { worker.copy_rows(run.strip) }
-        }
-      })
+  Crew { slots, start, jobs, current, handed_in: List.filled(worker_count, no_rows) }
+}
 
-      has_reached_stop = current.run.first_cell == stop
-      for i, edit job in jobs {
-        match edit job {
-          :factor(panel) => swap(edit panel, edit current)
-          :apply(worker) => swap(edit worker.rows, edit handed_in[i - 1])
-        }
+fn Crew.work_round(edit self, garden: Garden) {
+  claim @slots == old @slots
+  claim never panics
+
+  next = run_before(@current.run, @slots, @start)
+  after_next = if next is some(run) { run_before(run, @slots, @start) } else { none }
+  @jobs.parallel_each((_, edit job) => {
+    invariant @jobs[0] is :factor(_) and every each in @jobs { each.fits(@slots, @start) }
+
+    match edit job {
+      :factor(panel) => if next is some(run) {
+        panel.catch_up(run, @handed_in, @current)
+        panel.factor(garden, @slots)
+      }
+      :apply(worker) => {
+        worker.strips.apply(@current)
+        if after_next is some(run) { worker.copy_rows(run.strip) }
       }
     }
+  })
 
-    keep(stop, joined(jobs, slots))
+  for i, edit job in @jobs {
+    invariant @jobs[0] is :factor(_) and every each in @jobs { each.fits(@slots, @start) }
+    invariant @current.fits(@slots) and @current.run.is_longest(@slots, @start)
+    invariant @handed_in.size == worker_count and every rows in @handed_in { rows.fits(@slots) }
+
+    match edit job {
+      :factor(panel) => swap(edit panel, edit @current)
+      :apply(worker) => swap(edit worker.rows, edit @handed_in[i - 1])
+    }
   }
 }
 
@@ -99,10 +155,17 @@ fn share_start(slots: Slots, worker: Size) -> Size {
 }
 
 fn run_before(run: Run, slots: Slots, start: Size) -> Run? {
+  claim if result is some(before) { before.is_longest(slots, start) }
+  claim if result is some(before) and run.is_longest(slots, start) and slots > strip_rows {
+    before.strip != run.strip
+  }
+
   if start < run.first_cell { last_run(slots, start, run.first_cell) } else { none }
 }
 
 fn Worker.copy_rows(edit self, strip: Size) {
+  proved require @strips.end <= @rows.blocks.size
+
   (@rows.start, @rows.end) = @strips.columns_held(strip)
   @strips.read_strip(strip, edit @rows.blocks)
 }
@@ -112,6 +175,13 @@ fn Worker.copy_rows(edit self, strip: Size) {
 // are.
 simd fn Panel.catch_up(edit self, run: Run, handed_in: [Rows], previous: Panel) {
   require run.strip != previous.run.strip
+  proved require run.strip < @ties.size, previous.run.strip < @ties.size == previous.ties.size
+  proved require every rows in handed_in {
+    rows.start <= rows.end <= rows.blocks.size == @ties.size
+  }
+
+  claim @run == run and @ties.size == old @ties.size
+  claim never panics
 
   @run = run
   for rows in handed_in {
@@ -131,9 +201,12 @@ simd fn Panel.catch_up(edit self, run: Run, handed_in: [Rows], previous: Panel) 
   }
 }
 
-fn joined(jobs: [Job], slots: Slots) -> Conductances {
-  var whole = Conductances.zeros(slots)
-  for job in jobs {
+fn Crew.joined(self) -> Conductances {
+  claim result.slots == @slots
+  claim never panics
+
+  var whole = Conductances.zeros(@slots)
+  for job in @jobs {
     :apply(worker) = job else continue
     share = worker.strips
     whole.strips.blocks[strip_start(share.first)..strip_start(share.end)].copy_from(share.blocks)

@@ -12,6 +12,7 @@ import ./garden { Garden }
 // A line for each row.
 type Block = [Line; 8]
 
+const max_strips = blocks.max_slots / strip_rows
 const zero_line: Line = [0.0; 8]
 const zero_block: Block = [zero_line; 8]
 
@@ -19,9 +20,19 @@ const zero_block: Block = [zero_line; 8]
 pub data Run { first_cell: Size, strip: Size, first_lane: Size, end_lane: Size }
   where first_lane < end_lane <= strip_rows
 
+// Whether a run is in these slots, and goes back as far as its strip does, or else to cell `start`.
+spec fn Run.is_longest(self, slots: Slots, start: Int) -> Bool {
+  @strip < blocks.strip_count(slots)
+    and (@first_cell <= start or @first_cell % slots == @strip * strip_rows)
+}
+
 // The longest run that's among the cells from `start` up to `end`, and has the last of them.
 fn last_run(slots: Slots, start: Size, end: Size) -> Run {
   require start < end
+  claim start <= result.first_cell
+    and result.first_cell + result.end_lane - result.first_lane == end
+  claim result.strip == (end - 1) % slots / strip_rows and result.is_longest(slots, start)
+  claim never panics
 
   slot = (end - 1) % slots
   end_lane = slot % strip_rows + 1
@@ -40,6 +51,10 @@ pub type Panel {
   ties: List<Block>,
   own_ties: Block,
   pub readonly resistances: Line,
+}
+
+pub spec fn Panel.fits(self, slots: Slots) -> Bool {
+  @ties.size == blocks.strip_count(slots) and @run.strip < @ties.size
 }
 
 fn Panel.new(slots: Slots) -> Panel {
@@ -71,6 +86,10 @@ inline fn Panel.weights_in(self, column: Size) -> Block {
 
 // Eliminates the run's cells from one another. `ties` starts as their strip of the conductances.
 simd fn Panel.factor(edit self, garden: Garden, slots: Slots) {
+  proved require @fits(slots)
+  claim @fits(slots) and @run == old @run
+  claim never panics
+
   Run { first_cell, strip, first_lane, end_lane } = @run
   edit ties = @ties[..]
   for row in 0..band_rows {
@@ -127,14 +146,20 @@ inline fn add_tie(edit ties: [Block], lane: Size, slot: Size) {
 }
 
 // The conductances among the cells that are next to be eliminated.
-pub type Conductances { slots: Slots, strips: Strips }
+pub type Conductances { pub readonly slots: Slots, strips: Strips }
+  claim @strips.first == 0 and @strips.end == blocks.strip_count(@slots)
 
 pub fn Conductances.zeros(slots: Slots) -> Conductances {
+  claim result.slots == slots
+  claim never panics
+
   Conductances { slots, strips: Strips.zeros(0, blocks.strip_count(slots)) }
 }
 
 pub fn Conductances.copy_from(edit self, other: Conductances) {
   require other.slots == @slots
+  claim @slots == old @slots
+  claim never panics
 
   @strips.blocks.copy_from(other.strips.blocks)
 }
@@ -143,6 +168,8 @@ pub fn Conductances.copy_from(edit self, other: Conductances) {
 pub fn Conductances.eliminate(edit self, garden: Garden, start: Size, end: Size, visit: fn(Panel)) {
   var panel = Panel.new(@slots), rest = end
   while start < rest {
+    invariant panel.fits(@slots) and @slots == old @slots and rest <= end
+
     panel.run = last_run(@slots, start, rest)
     @strips.read_strip(panel.run.strip, edit panel.ties)
     panel.factor(garden, @slots)
@@ -153,10 +180,13 @@ pub fn Conductances.eliminate(edit self, garden: Garden, start: Size, end: Size,
 }
 
 // The strips of the conductances from `first` up to `end`.
-type Strips { first: Size, end: Size, blocks: List<Block> } where first <= end
+type Strips { first: Size, end: Size, blocks: List<Block> } where first <= end <= max_strips
+  claim @blocks.size == strip_start(@end) - strip_start(@first)
 
 fn Strips.zeros(first: Size, end: Size) -> Strips {
-  require first <= end
+  require first <= end <= max_strips
+  claim result.first == first and result.end == end
+  claim never panics
 
   Strips { first, end, blocks: List.filled(strip_start(end) - strip_start(first), zero_block) }
 }
@@ -170,6 +200,9 @@ fn Strips.columns_held(self, strip: Size) -> (Size, Size) {
 
 // Copies those columns to `out`.
 simd fn Strips.read_strip(self, strip: Size, edit out: [Block]) {
+  proved require @end <= out.size
+  claim never panics
+
   if @first <= strip < @end {
     out[..strip + 1].copy_from(@blocks[@start_of(strip)..][..strip + 1])
   }
@@ -184,6 +217,10 @@ simd fn Strips.read_strip(self, strip: Size, edit out: [Block]) {
 }
 
 simd fn Strips.apply(edit self, panel: Panel) {
+  proved require @end <= panel.ties.size
+  claim @first == old @first and @end == old @end
+  claim never panics
+
   run = panel.run
   for strip in @first..@end {
     start = @start_of(strip)
