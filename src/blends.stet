@@ -15,6 +15,7 @@ import parallel
 import ./blocks { Slots }
 import ./elimination { Conductances }
 import ./garden { Garden }
+import ./schedule { Radix }
 
 // Less memory than this isn't worth saving, so it's the least that a segment's blends take, and the
 // least that's spent on each level of snapshots.
@@ -22,16 +23,23 @@ const small_bytes = 256 * 1024
 
 // How the work is cut up, which makes no difference to the blends. A segment is `laps` trips around
 // the slots.
-pub data Pacing { laps: Size where it >= 1, radix: Size where it >= 2 }
+pub data Pacing { laps: Size where 1 <= it <= small_bytes, radix: Radix }
 
 pub fn Pacing.suited_to(garden: Garden, slots: Slots) -> Pacing {
+  claim never panics
+
   lap_bytes = 8 * slots * blocks.vector_size(slots)
   laps = small_bytes.ceil_div(lap_bytes)
   segments = garden.cell_count().ceil_div(laps * slots)
 
   // A snapshot is about half the size of a lap's blends.
   var radix = max(2, 2 * small_bytes / lap_bytes)
-  while radix.pow(3) < segments { radix += 1 }
+  while radix.pow(3) < segments {
+    invariant 2 <= radix <= 2048
+
+    radix += 1
+  }
+
   Pacing { laps, radix }
 }
 
@@ -39,14 +47,17 @@ pub fn Pacing.suited_to(garden: Garden, slots: Slots) -> Pacing {
 pub type Segment {
   pub readonly start: Size,
   pub readonly end: Size,
-  vector_size: Size,
+  pub readonly vector_size: Size,
   weights: List<F64>,
   resistances: List<F64>,
 }
+  claim @end - @start <= @resistances.size and @weights.size == @resistances.size * @vector_size
 
 // Each slot's share of a cell's tie to the earlier cells.
 pub fn Segment.weights_of(self, cell: Size) -> [F64] {
   require @start <= cell < @end
+  claim result.size == @vector_size
+  claim never panics
 
   @weights[(cell - @start) * @vector_size..][..@vector_size]
 }
@@ -62,21 +73,33 @@ pub fn Segment.resistance_of(self, cell: Size) -> F64 {
 // segment `index`, and `next` is room for the one after it.
 pub type Blends {
   store: Store,
-  radix: Size,
+  radix: Radix,
   index: Size,
   pub readonly current: Segment,
   next: Segment,
 }
+  claim @store.course.has_room(@current, @index + 1) and @store.course.has_room(@next, @index + 1)
+  claim @store.is_ready(@index, @radix)
 
 pub fn Blends.suited_to(garden: Garden) -> Blends {
+  require garden.width < blocks.max_slots
   claim result.is_replayed(garden) and result.current.start == 1
+  claim never panics
 
   slots = blocks.slots_for(garden.width)
   Blends.new(garden, slots, Pacing.suited_to(garden, slots))
 }
 
 fn Blends.new(garden: Garden, slots: Slots, pacing: Pacing) -> Blends {
+  require garden.width < blocks.max_slots, slots == blocks.slots_for(garden.width)
   claim result.is_for(garden) and result.index == 0
+  claim never panics
+
+  prove every n: Size {
+    if schedule.is_due(n, 0, pacing.radix) { n >= 2 and schedule.is_kept_at_first(n, pacing.radix) }
+  } by {
+    schedule.first_pass_keeps_enough(n, pacing.radix)
+  }
 
   course = Course { garden, slots, segment_cells: pacing.laps * slots }
   var store = Store { course, snapshots: first_pass(course, pacing.radix), spares: [] }
@@ -96,36 +119,77 @@ pub inline fn Blends.advance(edit self, visit: nonblocking fn(Segment)) -> Bool 
 
   var round = @store.start_round(@index, @radix)
   _ = parallel.both_complete(() => visit(@current), () => round.run(@store, edit @next))
-  @finish_round(round)
+  @store.finish_round(round)
+  @index += 1
+  swap(edit @current, edit @next)
   true
 }
 
 pub fn Blends.is_at_end(self) -> Bool { @index + 1 >= @store.course.segment_count() }
 
-fn Blends.finish_round(edit self, take round: Round) {
-  @index += 1
-  swap(edit @current, edit @next)
-  @store.recycle(take round.recorder.conductances)
-  for sweep in take round.sweeps { @store.snapshots[sweep.segment] = sweep.conductances }
-}
-
 // What the other cores do while the caller has one segment.
 type Round { recorder: Job, sweeps: List<Job> }
 
-fn Store.start_round(edit self, index: Size, radix: Size) -> Round {
-  claim result.recorder.segment == index + 1 and @course == old @course
+fn Store.start_round(edit self, index: Size, radix: Radix) -> Round {
+  proved require index + 1 < @course.segment_count(), @is_ready(index, radix)
+  claim every sweep in result.sweeps { @can_run(sweep) }
+  claim every n in 0..@course.segment_count() {
+    if schedule.is_due(n, index + 1, radix) { @snapshots.has(n) or result.makes(n) }
+  }
 
-  sweeps = @sweeps_during(index, radix)
+  claim result.recorder.segment == index + 1 and @course == old @course and result.fits(@course)
+  claim never panics
+
+  proof schedule.jobs_have_snapshots(index, radix)
+  prove every n: Size { schedule.is_supplied(n, index, radix) } by {
+    schedule.round_keeps_enough(n, index, radix)
+  }
+
+  var sweeps = List<Job>()
+  if take @start_sweep(index, 1, radix) is some(near) { sweeps.push(near) }
+  if take @start_sweep(index, radix, radix) is some(far) { sweeps.push(far) }
   Round { recorder: @job_from_snapshot(index + 1), sweeps }
 }
 
 fn Round.run(edit self, store: Store, edit next: Segment) {
+  proved require @fits(store.course), store.course.has_room(next, @recorder.segment)
+  proved require every sweep in @sweeps { store.can_run(sweep) }
+  claim every n: Size {
+    if (old self).makes(n) { @makes(n) }
+  }
+
   claim (next.start, next.end) == store.course.cells_of(old @recorder.segment)
+  claim @fits(store.course) and store.course.has_room(next, old @recorder.segment)
+  claim never panics
 
   _ = parallel.both_complete(
     () => store.course.record(@recorder.segment, edit @recorder.conductances, edit next),
-    () => @sweeps.parallel_each((_, edit sweep) => sweep.run(store.course, store.snapshots)),
+    () => run_sweeps(edit @sweeps, store),
   )
+}
+
+fn run_sweeps(edit sweeps: [Job], store: Store) {
+  proved require every sweep in sweeps { sweep.fits(store.course) and store.can_run(sweep) }
+  claim every i, sweep in sweeps {
+    sweep.fits(store.course) and sweep.segment == (old sweeps)[i].segment
+  }
+
+  claim never panics
+
+  sweeps.parallel_each((_, edit sweep) => sweep.run(store))
+}
+
+fn Store.finish_round(edit self, take round: Round) {
+  proved require round.fits(@course)
+  claim every n: Size {
+    if (old @snapshots).has(n) or (old round).makes(n) { @snapshots.has(n) }
+  }
+
+  claim @course == old @course
+  claim never panics
+
+  @recycle(take round.recorder.conductances)
+  for sweep in take round.sweeps { @snapshots[sweep.segment] = sweep.conductances }
 }
 
 // Snapshot `n` has the conductances once segment `n` and those after it have been eliminated.
@@ -133,96 +197,142 @@ type Snapshots = Map<Size, Conductances>
 
 // Eliminates every segment but the first. It keeps the snapshots that the sweeps start from, and
 // the ones that are needed before the sweeps could make them.
-fn first_pass(course: Course, radix: Size) -> Snapshots {
-  var stops = List<Size>()
-  for segment in 1..course.segment_count() {
-    if segment % kept_stride(segment, radix) == 0 { stops.push(course.cells_of(segment).0) }
+fn first_pass(course: Course, radix: Radix) -> Snapshots {
+  claim every _, snapshot in result { snapshot.slots == course.slots }
+  claim every n in 1..course.segment_count() {
+    if schedule.is_kept_at_first(n, radix) { result.has(n) }
   }
 
+  claim never panics
+
+  var kept = List<Size>()
+  for segment in reverse 1..course.segment_count() {
+    invariant every n in kept { n < course.segment_count() }
+    invariant every n in max(segment, 1)..course.segment_count() {
+      if schedule.is_kept_at_first(n, radix) { kept.has(n) }
+    }
+
+    if schedule.is_kept_at_first(segment, radix) { kept.push(segment) }
+  }
+
+  stops = kept.map(segment => course.cells_of(segment).0)
   var snapshots = Snapshots()
-  elimination.take_snapshots(course.garden, course.slots, stops, (stop, take snapshot) => {
-    snapshots[stop / course.segment_cells] = snapshot
-  })
+  for at, snapshot in take elimination.take_snapshots(course.garden, course.slots, stops) {
+    invariant every _, each in snapshots { each.slots == course.slots }
+    invariant every n in kept[..at] { snapshots.has(n) }
+
+    snapshots[kept[at]] = snapshot
+  }
 
   snapshots
 }
 
-fn kept_stride(segment: Size, radix: Size) -> Size {
-  if segment <= radix { 1 } else if segment <= radix * radix { radix } else { radix * radix }
-}
-
-// The segment that a sweep eliminates while the caller has segment `index`. While the caller goes
-// up one span of `stride * radix` segments, the sweep comes down the next. It rests for the last
-// stride, whose snapshot is there already.
-fn swept_segment(index: Size, stride: Size, radix: Size) -> Size? {
-  span = stride * radix
-  done = index % span
-  if done < span - stride { index + 2 * (span - done) - 1 } else { none }
-}
+const sweep_count = 2
 
 // Large buffers are all made on the caller's thread and used again, since each thread's heap would
 // hold on to what it had freed.
 type Store { course: Course, snapshots: Snapshots, spares: List<Conductances> }
+  claim every _, snapshot in @snapshots { snapshot.slots == @course.slots }
+  claim every spare in @spares { spare.slots == @course.slots }
 
 // A segment to eliminate. If `needs_copy`, the conductances are a spare, and the snapshot after the
 // segment has yet to be copied into them.
 type Job { segment: Size, conductances: Conductances, needs_copy: Bool = false }
 
-const sweep_count = 2
+// Returns none if the sweep is resting, or hasn't reached the garden's end yet.
+fn Store.start_sweep(edit self, index: Size, stride: Size, radix: Radix) -> Job? {
+  spec swept = schedule.swept_segment(index, stride, radix)
 
-fn Store.sweeps_during(edit self, index: Size, radix: Size) -> List<Job> {
-  var sweeps = List<Job>()
-  for level in 0..sweep_count {
-    stride = radix.pow(level)
-    segment = swept_segment(index, stride, radix) else continue
-    if segment >= @course.segment_count() { continue }
+  require index < garden.max_posts, 1 <= stride <= radix
+  proved require if swept is some(segment) { @can_start(segment) }
 
-    // A snapshot at the end of a stride is needed again.
-    if (segment + 1) % stride == 0 and segment + 1 < @course.segment_count() {
-      spare = @spares.pop() else Conductances.zeros(@course.slots)
-      sweeps.push(Job { segment, conductances: spare, needs_copy: true })
-    } else {
-      sweeps.push(@job_from_snapshot(segment))
-    }
+  claim @course == old @course
+  claim match result {
+    some(job) => swept == job.segment
+      and job.fits(@course)
+      and @can_run(job)
+      and if job.needs_copy { (job.segment + 1) % stride == 0 }
+    none => if swept is some(segment) { segment >= @course.segment_count() }
   }
 
-  sweeps
+  claim every n: Size {
+    if (old @snapshots).has(n) and (swept != n - 1 or n % stride == 0) { @snapshots.has(n) }
+  }
+
+  claim never panics
+
+  segment = try schedule.swept_segment(index, stride, radix)
+  if segment >= @course.segment_count() { return none }
+
+  // A snapshot at the end of a stride is needed again.
+  if (segment + 1) % stride == 0 and segment + 1 < @course.segment_count() {
+    spare = @spares.pop() else Conductances.zeros(@course.slots)
+    Job { segment, conductances: spare, needs_copy: true }
+  } else {
+    @job_from_snapshot(segment)
+  }
 }
 
 // Makes a job that uses up the snapshot after its segment.
 fn Store.job_from_snapshot(edit self, segment: Size) -> Job {
+  proved require segment < @course.segment_count(), @can_start(segment)
+  claim not result.needs_copy
+  claim every n: Size {
+    if (old @snapshots).has(n) and n != segment + 1 { @snapshots.has(n) }
+  }
+
+  claim @course == old @course and result.segment == segment and result.fits(@course)
+  claim never panics
+
   if segment + 1 == @course.segment_count() {
     return Job { segment, conductances: Conductances.zeros(@course.slots) }
   }
 
-  conductances = @snapshots.swap_remove(segment + 1) else panic("snapshots are made in time")
+  conductances = @snapshots.swap_remove(segment + 1) else never
   Job { segment, conductances }
 }
 
 fn Store.recycle(edit self, take conductances: Conductances) {
+  proved require conductances.slots == @course.slots
+
   if @spares.size < sweep_count { @spares.push(conductances) }
 }
 
-fn Job.run(edit self, course: Course, snapshots: Snapshots) {
+fn Job.run(edit self, store: Store) {
+  proved require @fits(store.course), store.can_run(self)
+  claim @fits(store.course) and @segment == old @segment
+  claim never panics
+
   if @needs_copy {
-    @conductances.copy_from(snapshots.get(@segment + 1) else panic("snapshots are made in time"))
+    @conductances.copy_from(store.snapshots.get(@segment + 1) else never)
   }
 
-  (start, end) = course.cells_of(@segment)
-  @conductances.eliminate(course.garden, start, end, _ => {})
+  (start, end) = store.course.cells_of(@segment)
+  @conductances.eliminate(store.course.garden, start, end, _ => {})
 }
 
 // A garden's cells, cut into segments.
-type Course { garden: Garden, slots: Slots, segment_cells: Size where it > 1 }
+type Course {
+  garden: Garden,
+  slots: Slots,
+  segment_cells: Size where 1 < it <= small_bytes * blocks.max_slots,
+}
 
 fn Course.segment_count(self) -> Size { @garden.cell_count().ceil_div(@segment_cells) }
 
 fn Course.cells_of(self, segment: Size) -> (Size, Size) {
+  require segment < @segment_count()
+  claim never panics
+
   (max(segment * @segment_cells, 1), min((segment + 1) * @segment_cells, @garden.cell_count()))
 }
 
 // Has room for this segment's blends, or any later one's.
 fn Course.blank_segment(self, segment: Size) -> Segment {
+  require segment <= @segment_count()
+  claim @has_room(result, segment)
+  claim never panics
+
   cells = (@garden.cell_count() - segment * @segment_cells).clamp(0, @segment_cells)
   vector_size = blocks.vector_size(@slots)
   Segment {
@@ -235,7 +345,10 @@ fn Course.blank_segment(self, segment: Size) -> Segment {
 }
 
 fn Course.record(self, segment: Size, edit conductances: Conductances, edit out: Segment) {
+  proved require segment < @segment_count(), conductances.slots == @slots, @has_room(out, segment)
   claim (out.start, out.end) == @cells_of(segment)
+  claim conductances.slots == @slots and @has_room(out, segment)
+  claim never panics
 
   (start, end) = @cells_of(segment)
   (out.start, out.end) = (start, end)

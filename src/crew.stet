@@ -38,50 +38,49 @@ type Crew { slots: Slots, start: Size, jobs: List<Job>, current: Panel, handed_i
   claim every job in @jobs { job.fits(@slots, @start) }
   claim @handed_in.size == worker_count and every rows in @handed_in { rows.fits(@slots) }
 
-// Eliminates the cells from the last one back, and gives `keep` the conductances on reaching each
-// of the `stops`. Those are rising, and each is a cell in slot 0.
-pub fn take_snapshots(
-  garden: Garden,
-  slots: Slots,
-  stops: [Size],
-  keep: fn(Size, take Conductances),
-) {
+// Eliminates the cells from the last one back, and returns the conductances on reaching each of
+// the `stops`. Those are falling, and each is a cell in slot 0.
+pub fn take_snapshots(garden: Garden, slots: Slots, stops: [Size]) -> List<Conductances> {
   proved require every stop in stops { stop < garden.cell_count() }
+  claim result.size == stops.size and every snapshot in result { snapshot.slots == slots }
   claim never panics
 
   if blocks.strip_count(slots) < min_crew_strips {
-    take_snapshots_alone(garden, slots, stops, keep)
+    take_snapshots_alone(garden, slots, stops)
   } else {
-    take_snapshots_with_crew(garden, slots, stops, keep)
+    take_snapshots_with_crew(garden, slots, stops)
   }
 }
 
-fn take_snapshots_alone(
-  garden: Garden,
-  slots: Slots,
-  stops: [Size],
-  keep: fn(Size, take Conductances),
-) {
+fn take_snapshots_alone(garden: Garden, slots: Slots, stops: [Size]) -> List<Conductances> {
+  claim result.size == stops.size and every snapshot in result { snapshot.slots == slots }
+  claim never panics
+
   var conductances = Conductances.zeros(slots), end = garden.cell_count()
-  for stop in reverse stops {
+  var snapshots = List<Conductances>()
+  for at, stop in stops {
+    invariant conductances.slots == slots and snapshots.size == at
+    invariant every snapshot in snapshots { snapshot.slots == slots }
+
     conductances.eliminate(garden, stop, end, _ => {})
-    keep(stop, copy conductances)
+    snapshots.push(copy conductances)
     end = stop
   }
+
+  snapshots
 }
 
-fn take_snapshots_with_crew(
-  garden: Garden,
-  slots: Slots,
-  stops: [Size],
-  keep: fn(Size, take Conductances),
-) {
+fn take_snapshots_with_crew(garden: Garden, slots: Slots, stops: [Size]) -> List<Conductances> {
   require blocks.strip_count(slots) >= 2
   proved require every stop in stops { stop < garden.cell_count() }
+  claim result.size == stops.size and every snapshot in result { snapshot.slots == slots }
+  claim never panics
 
-  var crew = Crew.new(garden, slots, stops.first() else return)
-  for stop in reverse stops {
-    invariant crew.slots == slots
+  start = stops.last() else return []
+  var crew = Crew.new(garden, slots, start), snapshots = List<Conductances>()
+  for at, stop in stops {
+    invariant crew.slots == slots and snapshots.size == at
+    invariant every snapshot in snapshots { snapshot.slots == slots }
 
     var has_reached_stop = false
     while not has_reached_stop {
@@ -91,8 +90,10 @@ fn take_snapshots_with_crew(
       crew.work_round(garden)
     }
 
-    keep(stop, crew.joined())
+    snapshots.push(crew.joined())
   }
+
+  snapshots
 }
 
 fn Crew.new(garden: Garden, slots: Slots, start: Size) -> Crew {

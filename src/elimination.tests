@@ -37,13 +37,16 @@ test "a crew's snapshots are those of one core, to the last bit" (
 ) {
   (garden, slots) = (Garden { width, height }, (width + 1).round_up(band_rows))
   var stops = List<Size>()
-  for lap in 1..garden.cell_count().ceil_div(slots) {
+  for lap in reverse 1..garden.cell_count().ceil_div(slots) {
     if (Int(picks) >> lap) & 1 == 0 { stops.push(lap * slots) }
   }
 
-  var by_crew = List<(Size, Conductances)>(), by_one = List<(Size, Conductances)>()
-  take_snapshots_with_crew(garden, slots, stops, (stop, take kept) => by_crew.push((stop, kept)))
-  take_snapshots_alone(garden, slots, stops, (stop, take kept) => by_one.push((stop, kept)))
-  expect by_crew == by_one
-  expect by_one.map(snapshot => snapshot.0) == stops.reversed()
+  by_crew = take_snapshots_with_crew(garden, slots, stops)
+  expect by_crew == take_snapshots_alone(garden, slots, stops)
+  expect by_crew.size == stops.size
+  for i, stop in stops {
+    var expected = Conductances.zeros(slots)
+    expected.eliminate(garden, stop, garden.cell_count(), _ => {})
+    expect by_crew[i] == expected
+  }
 }

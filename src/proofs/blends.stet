@@ -23,14 +23,19 @@ fn first_blends(garden: Garden) -> Blends? {
 }
 
 fn advanced(take blends: Blends) -> Blends? {
+  if blends.is_at_end() { return none }
   var round = blends.store.start_round(blends.index, blends.radix)
   round.run(blends.store, edit blends.next)
-  blends.finish_round(round)
+  blends.store.finish_round(round)
+  blends.index += 1
+  swap(edit blends.current, edit blends.next)
   blends
 }
 
 spec fn Blends.is_for(self, garden: Garden) -> Bool {
   @store.course.garden == garden
+    and garden.width < blocks.max_slots
+    and @store.course.slots == blocks.slots_for(garden.width)
     and @index < @store.course.segment_count()
     and (@current.start, @current.end) == @store.course.cells_of(@index)
 }
@@ -53,6 +58,8 @@ pub proof fn segment_is_replayed(now: Blends, garden: Garden) {
   require now.is_replayed(garden)
 
   claim segment.is_replayed(garden)
+  claim garden.width < blocks.max_slots
+    and segment.vector_size == blocks.vector_size(blocks.slots_for(garden.width))
   claim 1 <= segment.start <= segment.end <= garden.cell_count()
   claim now.is_at_end() == (segment.end == garden.cell_count())
 
@@ -68,4 +75,46 @@ pub proof fn advance_is_replayed(before: Blends, after: Blends, garden: Garden) 
   prove every cell in before.current.start..before.current.end {
     identical(blends_at(garden, cell), before)
   }
+}
+
+// ### The sizes of the buffers
+
+// Whether there's room in `buffer` for this segment's blends, or any later one's.
+spec fn Course.has_room(self, buffer: Segment, segment: Int) -> Bool {
+  buffer.vector_size == blocks.vector_size(@slots)
+    and buffer.resistances.size
+      >= min(@garden.cell_count() - segment * @segment_cells, @segment_cells)
+}
+
+spec fn Job.fits(self, course: Course) -> Bool {
+  @segment < course.segment_count() and @conductances.slots == course.slots
+}
+
+spec fn Round.fits(self, course: Course) -> Bool {
+  @recorder.fits(course) and every sweep in @sweeps { sweep.fits(course) }
+}
+
+// ### The snapshots
+
+spec fn Store.is_ready(self, index: Int, radix: Radix) -> Bool {
+  every n in 0..@course.segment_count() {
+    if schedule.is_due(n, index, radix) { @snapshots.has(n) }
+  }
+}
+
+// The last segment starts from nothing, and any other from the snapshot after it.
+spec fn Store.can_start(self, segment: Size) -> Bool {
+  segment + 1 >= @course.segment_count() or @snapshots.has(segment + 1)
+}
+
+spec fn Store.can_run(self, job: Job) -> Bool {
+  if job.needs_copy {
+    job.segment + 1 < @course.segment_count() and @snapshots.has(job.segment + 1)
+  } else {
+    true
+  }
+}
+
+spec fn Round.makes(self, snapshot: Int) -> Bool {
+  any sweep in @sweeps { sweep.segment == snapshot }
 }

@@ -1,0 +1,108 @@
+// When each of the snapshots in blends.stet is made, and why it's there by the time it's needed.
+import ./garden
+
+pub type Radix = Size where 2 <= it <= 2048
+
+// The first pass keeps the snapshots that the sweeps start from, and the ones that are needed
+// before the sweeps could make them.
+pub fn is_kept_at_first(snapshot: Size, radix: Radix) -> Bool {
+  snapshot <= radix
+    or snapshot % (if snapshot <= radix * radix { radix } else { radix * radix }) == 0
+}
+
+// The segment that a sweep eliminates while the caller has segment `index`. While the caller goes
+// up one span of `stride * radix` segments, the sweep comes down the next. It rests for the last
+// stride, whose snapshot is there already.
+pub fn swept_segment(index: Size, stride: Size, radix: Radix) -> Size? {
+  require index < garden.max_posts, 1 <= stride <= radix
+  claim never panics
+
+  span = stride * radix
+  done = index % span
+  if done < span - stride { index + 2 * (span - done) - 1 } else { none }
+}
+
+// Whether a snapshot has to be there when the caller comes to segment `index`.
+pub spec fn is_due(snapshot: Int, index: Int, radix: Radix) -> Bool {
+  opaque
+
+  span = radix * radix
+  snapshot >= index + 2
+    and (is_swept(snapshot, index, 1, radix)
+      or (snapshot % radix == 0 and is_swept(snapshot, index, radix, span))
+      or snapshot == front(index, radix, span)
+      or snapshot % span == 0)
+}
+
+// Whether a snapshot is in the caller's span, or in the part of the next that a sweep has covered.
+spec fn is_swept(snapshot: Int, index: Int, stride: Int, span: Int) -> Bool {
+  require span > 0
+
+  start = index - index % span
+  snapshot <= start + span or front(index, stride, span) <= snapshot <= start + 2 * span
+}
+
+// The lowest snapshot that a sweep has reached.
+spec fn front(index: Int, stride: Int, span: Int) -> Int {
+  require span > 0
+
+  index - index % span + 2 * span - min(index % span, span - stride)
+}
+
+// If a snapshot is due after a round, then a sweep makes it, or else it was due before and no job
+// uses it up.
+pub spec fn is_supplied(snapshot: Int, index: Size, radix: Radix) -> Bool {
+  require index < garden.max_posts
+
+  (near, far) = (swept_segment(index, 1, radix), swept_segment(index, radix, radix))
+  is_used_up = snapshot == index + 2 or (far == snapshot - 1 and snapshot % radix != 0)
+  not is_due(snapshot, index + 1, radix)
+    or near == snapshot
+    or far == snapshot
+    or (is_due(snapshot, index, radix) and not is_used_up)
+}
+
+pub proof fn first_pass_keeps_enough(snapshot: Size, radix: Radix) {
+  claim if is_due(snapshot, 0, radix) { snapshot >= 2 and is_kept_at_first(snapshot, radix) }
+}
+
+// The recorder and the two sweeps each start from a snapshot of their own.
+pub proof fn jobs_have_snapshots(index: Size, radix: Radix) {
+  spec (near, far) = (swept_segment(index, 1, radix), swept_segment(index, radix, radix))
+
+  require index < garden.max_posts
+
+  claim is_due(index + 2, index, radix)
+  claim if near is some(segment) { is_due(segment + 1, index, radix) and segment > index + 1 }
+  claim if far is some(segment) { is_due(segment + 1, index, radix) and segment > index + 1 }
+  claim if near is some(low) and far is some(high) { low < high }
+
+  spans_nest(index, radix)
+}
+
+pub proof fn round_keeps_enough(snapshot: Int, index: Size, radix: Radix) {
+  require index < garden.max_posts
+  claim is_supplied(snapshot, index, radix)
+
+  spans_nest(index, radix)
+  spans_nest(index + 1, radix)
+  moves_on(index, radix)
+  moves_on(index, radix * radix)
+}
+
+// A long span is a whole number of short ones.
+proof fn spans_nest(index: Int, radix: Radix) {
+  spec span = radix * radix
+  spec (near, far) = (index - index % radix, index - index % span)
+
+  require index >= 0
+
+  claim span >= 2 * radix and far <= near and near + radix <= far + span
+  claim near % radix == 0 and (near + 2 * radix) % radix == 0
+  claim (far + 2 * span) % span == 0 and (far + span + radix) % radix == 0
+}
+
+proof fn moves_on(index: Int, span: Int) {
+  require index >= 0, span > 0
+  claim (index + 1) % span == if index % span == span - 1 { 0 } else { index % span + 1 }
+}
