@@ -70,8 +70,11 @@ A 300 by 300 garden takes 2.5 s on one core (`STET_CORES=1`), and 2.1 s on four 
   Apart from case and white space, it accepts no other letters for that maze. This goes through the
   real `decode`, and holds whatever the probabilities come to, as long as both directions run the
   same program (src/inscription.stet). It says nothing of a run that stops at a check below.
-- The header and the arithmetic coder each read back what was written, and no letters can crash the
-  reading of a header (src/header.stet, src/coder.stet).
+- The header and the arithmetic coder each read back what was written (src/header.stet,
+  src/coder.stet).
+- No letters can hang `decode` or crash it, and no maze can crash `encode`, except at the checks
+  below or by running out of memory. That covers every index and sum in the tuned code, and that each
+  snapshot is made before it's needed (src/schedule.stet).
 - A set of walls is accepted just if there's exactly one route between any two cells. Every maze
   that's read, grown, turned or decoded has that property (src/maze.stet, and src/layout.stet for
   the definition). Finding the walls in a plan's text is only tested.
@@ -95,6 +98,5 @@ the program before it printed anything, and no input is known that fails one:
 - That another machine or a later version rounds in the same way. The tuned probabilities match a
   plain version's to the last bit, however the work is cut up, and on real threads up to 500 cells
   wide (test/last-bit.sh). Five inscriptions, from 30 by 30 to 300 by 300, never change.
-- That no letters crash `decode`, past the header.
 - That `grow` always finds a maze, and makes each 3 by 3 maze equally often.
 - Reading, writing and drawing plans, and the command line.

@@ -207,7 +207,7 @@ fn first_pass(course: Course, radix: Radix) -> Snapshots {
 
   var kept = List<Size>()
   for segment in reverse 1..course.segment_count() {
-    invariant every n in kept { n < course.segment_count() }
+    invariant every n in kept { segment <= kept[kept.size - 1] <= n < course.segment_count() }
     invariant every n in max(segment, 1)..course.segment_count() {
       if schedule.is_kept_at_first(n, radix) { kept.has(n) }
     }

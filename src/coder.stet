@@ -154,8 +154,10 @@ pub fn Decoder.new(letters: [Letter]) -> Decoder {
 }
 
 pub fn Decoder.get(edit self, chance: Chance) -> Bool {
+  proved require @choices.size < 1 << 48
   claim @choices == old @choices + [Choice { is_yes: result, chance }]
   claim @letters == old @letters
+  claim never panics
 
   var width = yes_width(@width, chance)
   is_yes = @offset < width

@@ -24,24 +24,26 @@ spec fn Worker.fits(self, slots: Slots) -> Bool {
   @strips.end <= blocks.strip_count(slots) and @rows.fits(slots)
 }
 
-spec fn Job.fits(self, slots: Slots, start: Int) -> Bool {
-  match self {
-    :factor(panel) => panel.fits(slots) and panel.run.is_longest(slots, start)
-    :apply(worker) => worker.fits(slots)
+// The first job factors, and the others are the workers'.
+spec fn are_jobs(jobs: [Job], slots: Slots, start: Int) -> Bool {
+  every i, job in jobs {
+    match job {
+      :factor(panel) => i == 0 and panel.fits(slots) and panel.run.is_longest(slots, start)
+      :apply(worker) => i > 0 and worker.fits(slots)
+    }
   }
 }
 
 // Eliminates the cells from the last one back to `start`. The next round applies `current`.
 type Crew { slots: Slots, start: Size, jobs: List<Job>, current: Panel, handed_in: List<Rows> }
   claim @slots > strip_rows and @current.fits(@slots) and @current.run.is_longest(@slots, @start)
-  claim @jobs.size == worker_count + 1 and @jobs[0] is :factor(_)
-  claim every job in @jobs { job.fits(@slots, @start) }
+  claim @jobs.size == worker_count + 1 and are_jobs(@jobs, @slots, @start)
   claim @handed_in.size == worker_count and every rows in @handed_in { rows.fits(@slots) }
 
 // Eliminates the cells from the last one back, and returns the conductances on reaching each of
 // the `stops`. Those are falling, and each is a cell in slot 0.
 pub fn take_snapshots(garden: Garden, slots: Slots, stops: [Size]) -> List<Conductances> {
-  proved require every stop in stops { stop < garden.cell_count() }
+  proved require every stop in stops { stops[stops.size - 1] <= stop < garden.cell_count() }
   claim result.size == stops.size and every snapshot in result { snapshot.slots == slots }
   claim never panics
 
@@ -72,21 +74,22 @@ fn take_snapshots_alone(garden: Garden, slots: Slots, stops: [Size]) -> List<Con
 
 fn take_snapshots_with_crew(garden: Garden, slots: Slots, stops: [Size]) -> List<Conductances> {
   require blocks.strip_count(slots) >= 2
-  proved require every stop in stops { stop < garden.cell_count() }
+  proved require every stop in stops { stops[stops.size - 1] <= stop < garden.cell_count() }
   claim result.size == stops.size and every snapshot in result { snapshot.slots == slots }
   claim never panics
 
   start = stops.last() else return []
   var crew = Crew.new(garden, slots, start), snapshots = List<Conductances>()
   for at, stop in stops {
-    invariant crew.slots == slots and snapshots.size == at
+    invariant crew.slots == slots and crew.start == start and snapshots.size == at
     invariant every snapshot in snapshots { snapshot.slots == slots }
 
     var has_reached_stop = false
     while not has_reached_stop {
-      invariant crew.slots == slots
+      invariant crew.slots == slots and crew.start == start
+      decreases if has_reached_stop { 0 } else { crew.current.run.first_cell + 1 }
 
-      has_reached_stop = crew.current.run.first_cell == stop
+      has_reached_stop = crew.current.run.first_cell <= stop
       crew.work_round(garden)
     }
 
@@ -98,14 +101,13 @@ fn take_snapshots_with_crew(garden: Garden, slots: Slots, stops: [Size]) -> List
 
 fn Crew.new(garden: Garden, slots: Slots, start: Size) -> Crew {
   require slots > strip_rows, start < garden.cell_count()
-  claim result.slots == slots
+  claim result.slots == slots and result.start == start
   claim never panics
 
   no_rows = Rows { start: 0, end: 0, blocks: List.filled(blocks.strip_count(slots), zero_block) }
   var jobs: List<Job> = [:factor(Panel.new(slots))]
   for i in 0..worker_count {
-    invariant jobs.size == i + 1 and jobs[0] is :factor(_)
-    invariant every job in jobs { job.fits(slots, start) }
+    invariant jobs.size == i + 1 and are_jobs(jobs, slots, start)
 
     strips = Strips.zeros(share_start(slots, i), share_start(slots, i + 1))
     jobs.push(:apply(Worker { strips, rows: no_rows }))
@@ -118,13 +120,18 @@ fn Crew.new(garden: Garden, slots: Slots, start: Size) -> Crew {
 }
 
 fn Crew.work_round(edit self, garden: Garden) {
-  claim @slots == old @slots
+  claim @slots == old @slots and @start == old @start
+  claim if @start < old @current.run.first_cell {
+    @current.run.first_cell < old @current.run.first_cell
+  }
+
   claim never panics
 
   next = run_before(@current.run, @slots, @start)
   after_next = if next is some(run) { run_before(run, @slots, @start) } else { none }
-  @jobs.parallel_each((_, edit job) => {
-    invariant @jobs[0] is :factor(_) and every each in @jobs { each.fits(@slots, @start) }
+  @jobs.parallel_each((at, edit job) => {
+    invariant are_jobs(@jobs, @slots, @start)
+    invariant if at > 0 and next is some(run) { @jobs[0] is :factor(panel) and panel.run == run }
 
     match edit job {
       :factor(panel) => if next is some(run) {
@@ -139,7 +146,11 @@ fn Crew.work_round(edit self, garden: Garden) {
   })
 
   for i, edit job in @jobs {
-    invariant @jobs[0] is :factor(_) and every each in @jobs { each.fits(@slots, @start) }
+    invariant if next is some(run) {
+      if i > 0 { @current.run == run } else { @jobs[0] is :factor(panel) and panel.run == run }
+    }
+
+    invariant are_jobs(@jobs, @slots, @start)
     invariant @current.fits(@slots) and @current.run.is_longest(@slots, @start)
     invariant @handed_in.size == worker_count and every rows in @handed_in { rows.fits(@slots) }
 
@@ -156,7 +167,10 @@ fn share_start(slots: Slots, worker: Size) -> Size {
 }
 
 fn run_before(run: Run, slots: Slots, start: Size) -> Run? {
-  claim if result is some(before) { before.is_longest(slots, start) }
+  claim if result is some(before) {
+    before.is_longest(slots, start) and before.first_cell < run.first_cell
+  }
+
   claim if result is some(before) and run.is_longest(slots, start) and slots > strip_rows {
     before.strip != run.strip
   }

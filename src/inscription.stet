@@ -14,6 +14,7 @@ pub fn encode(maze: Maze) -> Text {
   // Every inscription decodes to the very same maze, and is never refused.
   claim if decodes_to(result, maze) returns is_same { is_same }
   claim alphabet.is_legible(result) and spells(letters_in(result), maze)
+  claim never panics except [survey.precision_is_lost, code_is_too_short]
 
   code = if is_wide(maze.garden) {
     survey.write_code(maze.transposed())
@@ -22,7 +23,7 @@ pub fn encode(maze: Maze) -> Text {
   }
 
   // A code's length depends on the values of its chances, which no proof follows.
-  if code.size < min_letters(maze.garden) { panic("decode would refuse the code as too short") }
+  if code.size < min_letters(maze.garden) { code_is_too_short() }
   alphabet.spell(header.write(maze.garden) + code)
 }
 
@@ -35,6 +36,10 @@ pub fn decode(inscription: [u8]) -> Maze {
   }
 
   claim if succeeds { spells(letters_in(inscription), result) }
+
+  // No letters can hang it, or crash it, unless rounding has spoiled a probability.
+  claim terminates
+  claim never panics except [survey.precision_is_lost]
 
   letters = alphabet.read(inscription)
   (garden, code) = header.read(letters)
@@ -58,6 +63,8 @@ pub fn decode(inscription: [u8]) -> Maze {
     survey.read_code(garden, code)
   }
 }
+
+fn code_is_too_short() -> never { panic("decode would refuse the code as too short") }
 
 fn decodes_to(inscription: Str, maze: Maze) -> Bool {
   (decode(inscription) == maze) catch _ { false }

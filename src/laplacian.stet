@@ -30,6 +30,9 @@ pub type InverseLaplacian {
   // For each Side of the newest cell, its neighbor's row, and the update that the window is owed.
   neighbors: [Row; 2],
   updates: [Update; 2],
+
+  // Whether some answer's probability was too small to divide by. No later one can be trusted.
+  pub readonly is_spoiled: Bool = false,
 }
   claim @garden.width < blocks.max_slots and @slots == blocks.slots_for(@garden.width)
   claim @window.slots == @slots and @newest.fits(@slots)
@@ -58,7 +61,7 @@ pub fn InverseLaplacian.new(garden: Garden) -> InverseLaplacian {
 // Brings the next cell into the window, in place of the oldest.
 fn InverseLaplacian.admit(edit self, cell: Size, weights: [F64], resistance: F64) {
   require weights.size == blocks.vector_size(@slots)
-  claim @garden == old @garden
+  claim @garden == old @garden and @is_spoiled == old @is_spoiled
   claim never panics
 
   @window.multiply(@updates, weights, edit @newest.values)
@@ -73,6 +76,11 @@ fn InverseLaplacian.admit(edit self, cell: Size, weights: [F64], resistance: F64
 // Returns the next wall's probability of being open, which is 0 in the outer hedge. Walls come in
 // the order of their positions, from the second cell on. The segment has to have the wall's cell.
 pub fn InverseLaplacian.measure(edit self, wall: Wall, segment: Segment) -> F64 {
+  require @garden.has(wall), segment.start <= @garden.cell(wall.x, wall.y) < segment.end
+  require segment.vector_size == blocks.vector_size(@slots)
+  claim @garden == old @garden and @is_spoiled == old @is_spoiled
+  claim never panics
+
   if wall.side == :north {
     cell = @garden.cell(wall.x, wall.y)
     @admit(cell, segment.weights_of(cell), segment.resistance_of(cell))
@@ -90,12 +98,19 @@ pub fn InverseLaplacian.measure(edit self, wall: Wall, segment: Segment) -> F64 
 // Records the answer for the wall that was just measured. It has to leave some maze possible.
 pub fn InverseLaplacian.decide(edit self, wall: Wall, probability: F64, is_open: Bool) {
   claim @garden == old @garden
-  claim never panics except [precision_is_lost]
+  claim @is_spoiled
+    == (old @is_spoiled or (not wall.is_outer() and update_scale(probability, is_open) is none))
+  claim never panics
 
   if wall.is_outer() { return }
 
+  scale = update_scale(probability, is_open) else {
+    @is_spoiled = true
+    return
+  }
+
   edit update = @updates[Int(wall.side)]
-  update.scale = update_scale(probability, is_open) else precision_is_lost()
+  update.scale = scale
   if wall.side == :north {
     @neighbors[Int(Side.west)].apply(update)
     @newest.apply(update)
@@ -117,8 +132,6 @@ fn update_scale(probability: F64, is_open: Bool) -> F64? {
   if not (min_share <= share <= 2.0) { return none }
   if is_open { -1.0 / share } else { 1.0 / share }
 }
-
-pub fn precision_is_lost() -> never { panic("rounding has spoiled a wall's probability") }
 
 simd fn subtract(left: [F64], right: [F64], edit out: [F64]) {
   require left.size == out.size, right.size == out.size

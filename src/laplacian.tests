@@ -19,6 +19,8 @@ fn decide_walls(garden: Garden, is_open: nonblocking fn(Wall, F64) -> Bool) {
       }
     )
   }
+
+  expect not inverse.is_spoiled
 }
 
 // The probability that each wall between two cells is given, on the way to this maze.
@@ -118,4 +120,16 @@ test "an impossible answer, or a probability that isn't a number, never reaches 
   expect update_scale(each(0.0, -0.0, 1e-16, -0.5), true) is none
   expect update_scale(each(1.0, 1.0 - 1e-16, 1.5), false) is none
   expect update_scale(each(F64.nan(), F64.infinity(), -F64.infinity()), each(true, false)) is none
+}
+
+test "such an answer marks the inverse as spoiled for good, and changes nothing else" {
+  (probability, is_open) = each((0.0, true), (1.0, false), (F64.nan(), true), (F64.nan(), false))
+  var inverse = InverseLaplacian.new(Garden { width: 2, height: 2 })
+  expected = InverseLaplacian { ..inverse, is_spoiled: true }
+  wall = Wall { x: 1, y: 1, side: each(Side.all) }
+  inverse.decide(wall, probability, is_open)
+  expect inverse == expected
+
+  inverse.decide(wall, 0.5, is_open)
+  expect inverse.is_spoiled
 }

@@ -4,6 +4,7 @@ part proofs/survey
 
 import ./alphabet { Letter }
 import ./blends { Blends, Segment }
+import ./blocks
 import ./coder { Chance, Choice, Decoder, Encoder }
 import ./frontier { Frontier }
 import ./garden { Garden, Wall }
@@ -14,6 +15,7 @@ import ./maze { Maze }
 // The walls that could go either way, with whether each is open and the chance that it had.
 pub spec fn choices_in(decided: Layout) -> [Choice] {
   decreases decided.openings.size
+  claim result.size <= decided.openings.size
 
   position = decided.openings.size - 1
   if position < 2 { return [] }
@@ -29,7 +31,9 @@ spec fn chance_after(decided: Layout) -> Chance {
 }
 
 pub fn write_code(maze: Maze) -> List<Letter> {
+  require maze.garden.width < blocks.max_slots
   claim coder.is_code(result, choices_in(maze.layout()))
+  claim never panics except [precision_is_lost]
 
   var survey = Survey.new(maze.garden, :writing(maze, Encoder.new()))
   survey.walk(maze.garden)
@@ -39,6 +43,8 @@ pub fn write_code(maze: Maze) -> List<Letter> {
 
 // Fails unless the letters are the code of one of the garden's mazes.
 pub fn read_code(garden: Garden, code: [Letter]) -> Maze {
+  require garden.width < blocks.max_slots
+  claim never panics except [precision_is_lost]
   claim if succeeds {
     result.garden == garden and coder.is_code(code, choices_in(result.layout()))
   }
@@ -91,6 +97,9 @@ pub fn read_code(garden: Garden, code: [Letter]) -> Maze {
 type Guide = writing(read Maze, Encoder) | reading(Decoder)
 
 fn Guide.is_open(edit self, wall: Wall, chance: Chance) -> Bool {
+  proved require @choices().size < 2 * garden.max_posts
+  proved require if @source() is :plan(whole) { whole.garden.has(wall) }
+  claim never panics
   claim @choices() == (old self).choices() + [Choice { is_yes: result, chance }]
   claim @source() == (old self).source()
   claim if @source() is :plan(whole) { result == whole.is_open(whole.garden.position(wall)) }
@@ -107,10 +116,13 @@ fn Guide.is_open(edit self, wall: Wall, chance: Chance) -> Bool {
 
 type Survey { frontier: Frontier, inverse: InverseLaplacian, guide: Guide }
   claim @inverse.is_replayed(@frontier.layout())
+  claim @inverse.garden == @frontier.layout().garden
   claim @guide.choices() == choices_in(@frontier.layout())
   claim if @guide.source() is :plan(whole) { whole.extends(@frontier.layout()) }
 
 fn Survey.new(garden: Garden, take guide: Guide) -> Survey {
+  require garden.width < blocks.max_slots
+  claim never panics
   proved require guide.choices().is_empty()
   proved require if guide.source() is :plan(whole) { whole.garden == garden }
   claim result.frontier.layout() == Layout.start(garden) and result.guide.source() == guide.source()
@@ -120,6 +132,20 @@ fn Survey.new(garden: Garden, take guide: Guide) -> Survey {
 
 fn Survey.walk(edit self, garden: Garden) {
   proved require @is_at(garden, 2)
+  claim @is_at(garden, 2 * garden.cell_count()) and @guide.source() == (old @guide).source()
+  claim not @inverse.is_spoiled
+  claim never panics except [precision_is_lost]
+
+  // A claim can't allow a panic in parallel work, so this one waits until that's over.
+  @cross_segments(garden)
+  if @inverse.is_spoiled { precision_is_lost() }
+}
+
+pub fn precision_is_lost() -> never { panic("rounding has spoiled a wall's probability") }
+
+fn Survey.cross_segments(edit self, garden: Garden) {
+  proved require @is_at(garden, 2)
+  claim never panics
   claim @is_at(garden, 2 * garden.cell_count()) and @guide.source() == (old @guide).source()
 
   var pending = Blends.suited_to(garden)
@@ -136,7 +162,8 @@ fn Survey.walk(edit self, garden: Garden) {
 
 fn Survey.cross(edit self, garden: Garden, segment: Segment) {
   proved require segment.is_replayed(garden), @is_at(garden, 2 * segment.start)
-  proved require segment.start <= segment.end <= garden.cell_count()
+  proved require segment.start <= segment.end <= garden.cell_count(), segment.suits(garden)
+  claim never panics
   claim @is_at(garden, 2 * segment.end) and @guide.source() == (old @guide).source()
 
   for position in 2 * segment.start..2 * segment.end {
@@ -151,7 +178,9 @@ fn Survey.cross(edit self, garden: Garden, segment: Segment) {
 fn Survey.decide(edit self, wall: Wall, segment: Segment) {
   spec decided = (old @frontier).layout()
   proved require decided.is_at(wall), segment.is_replayed(decided.garden)
-  proved require 2 * segment.start <= decided.openings.size < 2 * segment.end
+  proved require 2 * segment.start <= decided.openings.size < 2 * segment.end,
+    segment.suits(decided.garden)
+  claim never panics
   claim @is_at(decided.garden, decided.openings.size + 1)
   claim @guide.source() == (old @guide).source()
 

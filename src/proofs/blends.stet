@@ -52,14 +52,17 @@ pub spec fn Segment.is_replayed(self, garden: Garden) -> Bool {
   every cell in @start..@end { identical(segment_with(garden, cell), self) }
 }
 
+pub spec fn Segment.suits(self, garden: Garden) -> Bool {
+  garden.width < blocks.max_slots
+    and @vector_size == blocks.vector_size(blocks.slots_for(garden.width))
+}
+
 pub proof fn segment_is_replayed(now: Blends, garden: Garden) {
   spec segment = now.current
 
   require now.is_replayed(garden)
 
-  claim segment.is_replayed(garden)
-  claim garden.width < blocks.max_slots
-    and segment.vector_size == blocks.vector_size(blocks.slots_for(garden.width))
+  claim segment.is_replayed(garden) and segment.suits(garden)
   claim 1 <= segment.start <= segment.end <= garden.cell_count()
   claim now.is_at_end() == (segment.end == garden.cell_count())
 

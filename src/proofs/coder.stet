@@ -17,7 +17,7 @@ spec fn scale(count: Int) -> Int {
 spec data Interval { start: Int, width: Int, shifted: Int }
 
 spec fn interval_of(choices: [Choice]) -> Interval {
-  claim unit < result.width <= whole and result.shifted >= 0
+  claim unit < result.width <= whole and 0 <= result.shifted <= window_letters * choices.size
 
   last = choices.last() else return Interval { start: 0, width: whole, shifted: 0 }
   interval_of(choices[..choices.size - 1]).narrowed(last).widened()
@@ -40,6 +40,9 @@ spec fn Interval.widened(self) -> Interval {
   require 0 < @width <= whole
   decreases whole - @width
   claim unit < result.width <= whole and result.shifted >= @shifted
+  claim every count in 0..window_letters + 1 {
+    if @width * scale(count) > unit { result.shifted <= @shifted + count }
+  }
 
   if @width > unit { self } else { @shifted_once().widened() }
 }
