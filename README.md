@@ -75,6 +75,7 @@ A 300 by 300 garden takes 2.5 s on one core (`STET_CORES=1`), and 2.1 s on four 
 - No letters can hang `decode` or crash it, and no maze can crash `encode`, except at the checks
   below or by running out of memory. That covers every index and sum in the tuned code, and that each
   snapshot is made before it's needed (src/schedule.stet).
+- No text can crash the reading of a plan, and no maze can crash the writing of one (src/plan.stet).
 - A set of walls is accepted just if there's exactly one route between any two cells. Every maze
   that's read, grown, turned or decoded has that property (src/maze.stet, and src/layout.stet for
   the definition). Finding the walls in a plan's text is only tested.
@@ -99,4 +100,4 @@ the program before it printed anything, and no input is known that fails one:
   plain version's to the last bit, however the work is cut up, and on real threads up to 500 cells
   wide (test/last-bit.sh). Five inscriptions, from 30 by 30 to 300 by 300, never change.
 - That `grow` always finds a maze, and makes each 3 by 3 maze equally often.
-- Reading, writing and drawing plans, and the command line.
+- That plans are read, written and drawn rightly, and the command line.

@@ -33,6 +33,8 @@ pub Misdrawn is Shown {
 }
 
 pub fn write(maze: Maze) -> Text {
+  claim never panics
+
   var plan = ""
   for y in 0..maze.garden.height {
     for x in 0..maze.garden.width {
@@ -52,6 +54,8 @@ pub fn write(maze: Maze) -> Text {
 
 // Ignores blanks at the ends of lines, and blank lines at the end.
 pub fn read(plan: [u8]) -> Maze {
+  claim never panics
+
   lines = plan.trim_end().split('\n').map(line => line.trim_end())
   garden = measure(lines)
   for row, line in lines {
@@ -68,6 +72,11 @@ pub fn read(plan: [u8]) -> Maze {
 }
 
 fn measure(lines: [[u8]]) -> Garden {
+  claim if succeeds {
+    lines.size == result.height * cell_lines + 1
+      and every line in lines { line.size == result.width * cell_columns + 1 }
+  }
+
   first = lines.first() else fail Misdrawn.bad_shape
   width = cells_in(first.size, cell_columns)
   height = cells_in(lines.size, cell_lines)
@@ -85,6 +94,8 @@ fn cells_in(span: Size, step: Size) -> Length {
 }
 
 fn check_line(line: [u8], row: Size, is_outer: Bool) {
+  require line.size % cell_columns == 1
+
   has_posts = row % cell_lines == 0
   for at in 0..line.size by cell_columns {
     is_last = at == line.size - 1
