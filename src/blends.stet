@@ -218,7 +218,6 @@ fn first_pass(course: Course, radix: Radix) -> Snapshots {
   stops = kept.map(segment => course.cells_of(segment).0)
   var snapshots = Snapshots()
   for at, snapshot in take elimination.take_snapshots(course.garden, course.slots, stops) {
-    invariant every _, each in snapshots { each.slots == course.slots }
     invariant every n in kept[..at] { snapshots.has(n) }
 
     snapshots[kept[at]] = snapshot

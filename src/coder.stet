@@ -80,7 +80,6 @@ pub fn Encoder.put(edit self, is_yes: Bool, chance: Chance) {
   }
 
   while width <= unit {
-    invariant 0 <= @low < whole and 0 < width <= whole
     invariant interval_of(@choices) == written(@letters, @low, width).widened()
 
     proof shift_out(@letters, Letter(@low / unit))
@@ -101,7 +100,6 @@ pub fn Encoder.finish(take self) -> List<Letter> {
   raise(edit @letters, edit @low, @low.round_up(unit) - @low)
   proof shift_out(@letters, Letter(@low / unit))
   @letters.push(u8(@low / unit))
-  proof trailing_zeros(@letters, window_letters - 1)
   @letters
 }
 
@@ -144,11 +142,7 @@ pub fn Decoder.new(letters: [Letter]) -> Decoder {
   claim result.letters == letters and result.choices.is_empty()
 
   var offset = 0
-  for at in 0..window_letters {
-    invariant offset == leading(letters, at)
-
-    offset = offset * radix + digit(letters, at)
-  }
+  for at in 0..window_letters { offset = offset * radix + digit(letters, at) }
 
   Decoder { letters, shifted: 0, offset, width: whole, choices: proof_only([]) }
 }

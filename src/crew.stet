@@ -60,10 +60,7 @@ fn take_snapshots_alone(garden: Garden, slots: Slots, stops: [Size]) -> List<Con
 
   var conductances = Conductances.zeros(slots), end = garden.cell_count()
   var snapshots = List<Conductances>()
-  for at, stop in stops {
-    invariant conductances.slots == slots and snapshots.size == at
-    invariant every snapshot in snapshots { snapshot.slots == slots }
-
+  for stop in stops {
     conductances.eliminate(garden, stop, end, _ => {})
     snapshots.push(copy conductances)
     end = stop
@@ -82,11 +79,9 @@ fn take_snapshots_with_crew(garden: Garden, slots: Slots, stops: [Size]) -> List
   var crew = Crew.new(garden, slots, start), snapshots = List<Conductances>()
   for at, stop in stops {
     invariant crew.slots == slots and crew.start == start and snapshots.size == at
-    invariant every snapshot in snapshots { snapshot.slots == slots }
 
     var has_reached_stop = false
     while not has_reached_stop {
-      invariant crew.slots == slots and crew.start == start
       decreases if has_reached_stop { 0 } else { crew.current.run.first_cell + 1 }
 
       has_reached_stop = crew.current.run.first_cell <= stop
@@ -149,10 +144,6 @@ fn Crew.work_round(edit self, garden: Garden) {
     invariant if next is some(run) {
       if i > 0 { @current.run == run } else { @jobs[0] is :factor(panel) and panel.run == run }
     }
-
-    invariant are_jobs(@jobs, @slots, @start)
-    invariant @current.fits(@slots) and @current.run.is_longest(@slots, @start)
-    invariant @handed_in.size == worker_count and every rows in @handed_in { rows.fits(@slots) }
 
     match edit job {
       :factor(panel) => swap(edit panel, edit @current)

@@ -60,12 +60,7 @@ pub fn Maze.from_openings(garden: Garden, take openings: List<Bool>) -> Maze {
 // Flaw if the answers don't make a maze.
 pub fn Maze.build<E>(garden: Garden, is_open: fn(Wall) -> Bool fails E) -> Maze {
   var openings = List.filled(2 * garden.cell_count(), false)
-  garden.each_wall(wall => {
-    invariant Layout { garden, openings }.is_complete()
-
-    openings[garden.position(wall)] = is_open(wall)
-  })
-
+  garden.each_wall(wall => { openings[garden.position(wall)] = is_open(wall) })
   Maze.from_openings(garden, openings)
 }
 
@@ -84,8 +79,6 @@ pub fn Maze.transposed(self) -> Maze {
   var openings = List<Bool>()
   openings.reserve(@openings.size)
   for y in 0..garden.height {
-    invariant openings == @layout().transposed().openings[..2 * y * garden.width]
-
     for x in 0..garden.width {
       invariant openings == @layout().transposed().openings[..2 * garden.cell(x, y)]
 

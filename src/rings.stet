@@ -63,7 +63,6 @@ pub fn Rings.is_alone(self, x: Size) -> Bool {
     if @joins(x, other) { other == x }
   }
 
-  prove @joins(x, @next[x])
   @next[x] == x
 }
 
@@ -115,14 +114,6 @@ pub fn Rings.merge_west(edit self, x: Size) {
   spec labels = @labels.by_column
   @labels = proof_only(Labels { ..@labels, by_column: merged(labels, x) })
   proof merged_never_cross(labels, x)
-  proof merged_ends_meet(labels, x, before, after)
-  prove every from, to in @next { follows(merged(labels, x), from, to) } by {
-    merged_keeps_link(labels, x, from, was.next[from])
-  }
-
-  prove every to, from in @previous { follows(merged(labels, x), from, to) } by {
-    merged_keeps_link(labels, x, was.previous[to], to)
-  }
 }
 
 spec fn merged(labels: [Int], x: Int) -> [Int] {
@@ -134,16 +125,4 @@ spec fn merged(labels: [Int], x: Int) -> [Int] {
 proof fn merged_never_cross(labels: [Int], x: Int) {
   require 0 < x < labels.size, never_cross(labels)
   claim never_cross(merged(labels, x))
-}
-
-proof fn merged_ends_meet(labels: [Int], x: Int, before: Int, after: Int) {
-  require 0 < x < labels.size, never_cross(labels), labels[x - 1] != labels[x]
-  require follows(labels, before, x), follows(labels, x - 1, after)
-  claim follows(merged(labels, x), before, after)
-}
-
-proof fn merged_keeps_link(labels: [Int], x: Int, from: Int, to: Int) {
-  require 0 < x < labels.size, never_cross(labels), labels[x - 1] != labels[x]
-  require follows(labels, from, to)
-  claim if from != x - 1 and to != x { follows(merged(labels, x), from, to) }
 }

@@ -76,8 +76,6 @@ pub proof fn jobs_have_snapshots(index: Size, radix: Radix) {
   claim if near is some(segment) { is_due(segment + 1, index, radix) and segment > index + 1 }
   claim if far is some(segment) { is_due(segment + 1, index, radix) and segment > index + 1 }
   claim if near is some(low) and far is some(high) { low < high }
-
-  spans_nest(index, radix)
 }
 
 pub proof fn round_keeps_enough(snapshot: Int, index: Size, radix: Radix) {

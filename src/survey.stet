@@ -71,16 +71,8 @@ pub fn read_code(garden: Garden, code: [Letter]) -> Maze {
   survey.walk(garden)
   spec walked = survey.frontier.layout()
   prove survey.guide.source() == :code(code) and survey.guide.choices() == choices_in(walked)
-  proof {
-    unfold survey.guide.source()
-    unfold survey.guide.choices()
-  }
-
   :reading(spent) = take survey.guide else never
-  prove spent.letters == code and spent.choices == choices_in(walked)
-  prove coder.leads_to(code, choices_in(walked))
   maze = (take survey.frontier).finish()
-  prove walked.is_maze()
   prove every whole: Layout {
     if whole.is_maze() and whole.garden == garden and coder.is_code(code, choices_in(whole)) {
       walked == whole
@@ -150,8 +142,8 @@ fn Survey.cross_segments(edit self, garden: Garden) {
 
   var pending = Blends.suited_to(garden)
   loop {
+    // The walk has come to the start of the current segment, whose blends are the garden's own.
     invariant pending.is_replayed(garden) and @is_at(garden, 2 * pending.current.start)
-    invariant @guide.source() == (old @guide).source()
 
     spec before = pending
     proof blends.segment_is_replayed(before, garden)

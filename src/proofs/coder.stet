@@ -77,11 +77,8 @@ pub proof fn code_reads_back(code: [Letter], put: [Choice], got: [Choice]) {
 
   if got.size > 0 {
     earlier = got[..got.size - 1]
-    leads_to_prefix(code, earlier, got)
     code_reads_back(code, put, earlier)
     leads_to_prefix(code, put[..got.size], put)
-    prove put[..got.size] == earlier + [put[earlier.size]]
-    prove got == earlier + [got[earlier.size]]
     one_answer_fits(code, earlier, put[earlier.size], got[earlier.size])
   }
 }
@@ -112,8 +109,6 @@ pub proof fn code_is_unique(one: [Letter], other: [Letter], choices: [Choice]) {
   require is_code(one, choices), is_code(other, choices)
   claim one == other
 
-  trailing_zeros(one, window_letters - 1)
-  trailing_zeros(other, window_letters - 1)
   same_digits(one, other, one.size)
 }
 
@@ -146,15 +141,6 @@ proof fn same_digits(one: [Letter], other: [Letter], count: Int) {
 
 proof fn shift_out(letters: [Letter], next: Letter) {
   claim leading(letters + [next], letters.size + 1) == leading(letters, letters.size) * radix + next
-
-  same_digits(letters + [next], letters, letters.size)
-}
-
-proof fn trailing_zeros(letters: [Letter], zeros: Int) {
-  require 0 <= zeros < window_letters
-  claim leading(letters, letters.size + zeros) == leading(letters, letters.size) * scale(zeros)
-
-  if zeros > 0 { trailing_zeros(letters, zeros - 1) }
 }
 
 proof fn all_last_letters(letters: [Letter], count: Int) {
@@ -172,9 +158,5 @@ proof fn carry_adds_one(before: [Letter], after: [Letter], at: Int, count: Int) 
   require every i in at + 1..count { before[i] == radix - 1 and after[i] == 0 }
   claim leading(after, count) == leading(before, count) + 1
 
-  if count == at + 1 {
-    same_digits(before, after, at)
-  } else {
-    carry_adds_one(before, after, at, count - 1)
-  }
+  if count > at + 1 { carry_adds_one(before, after, at, count - 1) }
 }

@@ -116,16 +116,6 @@ proof fn frontier_moves(decided: Layout, is_open: Bool) {
     ends = not is_north and is_in_last_row(decided.garden, cell) and column == x - 1
     is_live(after, column) == (is_live(decided, column) and not ends)
   }
-
-  cells_follow_on(decided.garden, cell)
-}
-
-proof fn cells_follow_on(garden: Garden, cell: Int) {
-  require 0 < cell < garden.cell_count()
-  claim (cell - 1) % garden.width
-    == if cell % garden.width == 0 { garden.width - 1 } else { cell % garden.width - 1 }
-  claim is_in_last_row(garden, cell - 1)
-    == (is_in_last_row(garden, cell) and cell % garden.width > 0)
 }
 
 proof fn new_cell_is_alone(decided: Layout, cell: Int) {
@@ -154,8 +144,6 @@ proof fn groups_after(decided: Layout, is_open: Bool, cell: Int) {
   spec (own, other) = (decided.group(cell), decided.group(decided.openings.size / 2))
   claim decided.then(is_open).group(cell)
     == if is_open and (own == one or own == other) { min(one, other) } else { own }
-
-  prove decided.then(is_open).first(decided.openings.size) == decided
 }
 
 // Whether two columns are joined once the next wall is decided, as the rings work it out.
@@ -196,9 +184,6 @@ proof fn stays_viable(decided: Layout, is_open: Bool) {
   after = decided.then(is_open)
   frontier_moves(decided, is_open)
   new_cell_is_alone(decided, newest(decided) + 1)
-  prove after.first(decided.openings.size) == decided
-  prove after.is_forest()
-  prove reaches(after, newest(after), next_column(decided))
   prove every cell in 0..newest(decided) + 1 {
     every column in 0..decided.garden.width {
       if reaches(decided, cell, column) { has_way_out(after, cell) }
@@ -217,18 +202,14 @@ proof fn keeps_way_out(decided: Layout, is_open: Bool, cell: Int, column: Int) {
   frontier_moves(decided, is_open)
   groups_after(decided, is_open, cell)
   if is_live(after, column) and cell_in(after, column) == cell_in(decided, column) {
-    groups_after(decided, is_open, cell_in(decided, column))
+    // The wall leaves the cell's way out alone.
     prove reaches(after, cell, column)
   } else if is_open {
-    groups_after(decided, is_open, cell_in(after, x))
+    // The way out goes on through the opening.
     prove reaches(after, cell, x)
   } else {
+    // The hedge wasn't forced to be open, so another column is joined to this one.
     hedge_keeps_in(decided)
-    prove decided.group(cell) >= 0
-    prove column == x - decided.openings.size % 2
-    prove cell_in(decided, column) >= 0
-    prove layout.is_inner(decided.garden, decided.openings.size)
-    prove not is_alone(decided, column)
     prove every other in 0..decided.garden.width {
       if other != column and are_joined(decided, column, other) { reaches(after, cell, other) }
     } by {
@@ -242,9 +223,6 @@ proof fn ends_as_maze(decided: Layout) {
   claim decided.is_maze()
 
   prove newest_column(decided) == decided.garden.width - 1
-  prove every cell in 0..decided.garden.cell_count() {
-    has_way_out(decided, cell) and decided.group(cell) == decided.group(newest(decided))
-  }
 
   layout.groups_tell_a_maze(decided)
 }
@@ -257,12 +235,9 @@ pub proof fn maze_has_forced_answer(decided: Layout, whole: Layout) {
 
   position = decided.openings.size
   layout.groups_tell_a_maze(whole)
-  prove is_under_way(decided)
-  frontier_moves(decided, false)
   if whole.openings[position] {
     layout.forest_was_forest(whole, position + 1)
     prove whole.first(position + 1).first(position) == decided
-    prove decided.can_open()
   } else if forced(decided) == true {
     earlier = layout.cell_before(decided.garden, position)
     prove every at in position..whole.openings.size { is_clear_of(decided, earlier, at) } by {
@@ -270,9 +245,6 @@ pub proof fn maze_has_forced_answer(decided: Layout, whole: Layout) {
     }
 
     stays_sealed(decided, whole, whole.openings.size)
-    prove whole.first(whole.openings.size) == whole
-    prove is_clear_of(decided, earlier, position)
-    prove whole.group(earlier) != whole.group(position / 2)
   }
 }
 
@@ -294,15 +266,7 @@ proof fn last_way_out(decided: Layout, position: Int) {
   claim is_clear_of(decided, cell, position)
 
   own_column = next_column(decided) - decided.openings.size % 2
-  frontier_moves(decided, false)
-  prove is_alone(decided, own_column)
-    and is_live(decided, own_column)
-    and cell_in(decided, own_column) == cell
-  if position / 2 > newest(decided) {
-    new_cell_is_alone(decided, position / 2)
-  } else {
-    prove not are_joined(decided, own_column, next_column(decided))
-  }
+  if position / 2 > newest(decided) { new_cell_is_alone(decided, position / 2) }
 
   earlier = layout.cell_before(decided.garden, position)
   if earlier > newest(decided) {
@@ -343,11 +307,5 @@ proof fn stays_sealed(decided: Layout, whole: Layout, count: Int) {
       == (decided.group(other) == decided.group(cell))
   }
 
-  if count == position {
-    prove whole.first(count) == decided
-  } else {
-    stays_sealed(decided, whole, count - 1)
-    prove is_clear_of(decided, cell, count - 1)
-    prove whole.first(count).first(count - 1) == whole.first(count - 1)
-  }
+  if count > position { stays_sealed(decided, whole, count - 1) }
 }

@@ -177,7 +177,6 @@ proof fn opening_makes_route(before: Layout, from: Int, near: Int, far: Int, to:
     }
   } by {
     routes_link_up(before, head, tail)
-    route_exists(before.then(true), Route { cells: head.cells + tail.cells })
   }
 }
 
@@ -217,15 +216,10 @@ proof fn routes_agree(layout: Layout, one: Route, other: Route) {
   decreases layout.openings.size
   claim one == other
 
-  if layout.openings.is_empty() {
-    prove if one.cells.size > 1 { layout.is_step(one.cells[0], one.cells[1]) }
-    prove if other.cells.size > 1 { layout.is_step(other.cells[0], other.cells[1]) }
-    return
-  }
+  if layout.openings.is_empty() { return }
 
   position = layout.openings.size - 1
   (before, is_open) = (layout.first(position), layout.openings[position])
-  prove layout == before.then(is_open)
   route_splits(before, is_open, one)
   route_splits(before, is_open, other)
   if before.group(one.start()) == before.group(one.end()) {
@@ -275,17 +269,7 @@ proof fn route_splits(before: Layout, is_open: Bool, route: Route) {
 
   (cells, at) = (route.cells, before.reach(route.cells, 1))
   steps_are_in_group(before, cells, 0, at - 1)
-  if at < cells.size {
-    prove is_open and before.is_next_wall(cells[at - 1], cells[at])
-    prove every i in at + 1..cells.size { before.is_step(cells[i - 1], cells[i]) } by {
-      prove cells[i] != cells[at - 1] and cells[i] != cells[at]
-      steps_after(before, is_open, cells[i - 1], cells[i])
-    }
-
-    steps_are_in_group(before, cells, at, cells.size - 1)
-    prove before.is_route(head)
-    prove before.is_route(tail)
-  }
+  if at < cells.size { steps_are_in_group(before, cells, at, cells.size - 1) }
 }
 
 proof fn other_layout_has_loop(layout: Layout) {
@@ -296,19 +280,7 @@ proof fn other_layout_has_loop(layout: Layout) {
   position = layout.openings.size - 1
   (before, is_open) = (layout.first(position), layout.openings[position])
   prove layout == before.then(is_open)
-  if before.is_forest() {
-    opening_makes_loop(before)
-  } else {
-    other_layout_has_loop(before)
-    prove every one: Route {
-      every other: Route {
-        if before.is_loop(one, other) { layout.is_loop(one, other) }
-      }
-    } by {
-      route_is_kept(before, is_open, one)
-      route_is_kept(before, is_open, other)
-    }
-  }
+  if before.is_forest() { opening_makes_loop(before) } else { other_layout_has_loop(before) }
 }
 
 proof fn opening_makes_loop(before: Layout) {

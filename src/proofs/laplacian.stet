@@ -83,6 +83,5 @@ pub proof fn step_is_replayed(
   claim after.is_replayed(decided.then(is_open))
 
   prove next_wall(decided) == wall
-  prove identical(blends.segment_with(decided.garden, decided.openings.size / 2), segment)
   prove decided.then(is_open).first(decided.openings.size) == decided
 }

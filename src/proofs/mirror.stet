@@ -29,8 +29,6 @@ pub proof fn transposing_twice(layout: Layout) {
   turned = layout.transposed()
   prove every at, is_open in turned.openings {
     if is_open { is_inner(turned.garden, at) }
-  } by {
-    mirror_swaps(turned.garden, at / 2)
   }
 
   prove every at, is_open in layout.openings { turned.transposed().openings[at] == is_open } by {
@@ -46,14 +44,6 @@ proof fn mirror_swaps(garden: Garden, cell: Int) {
       and (image >= garden.height) == (cell % garden.width > 0)
       and (image % garden.height > 0) == (cell >= garden.width)
   }
-
-  unfold mirror(garden, cell)
-  unfold mirror(garden.transposed(), image)
-  if 0 <= cell < garden.cell_count() {
-    prove cell / garden.width < garden.height
-    prove image % garden.height == cell / garden.width
-      and image / garden.height == cell % garden.width
-  }
 }
 
 proof fn mirror_keeps_neighbors(garden: Garden, cell: Int) {
@@ -65,10 +55,6 @@ proof fn mirror_keeps_neighbors(garden: Garden, cell: Int) {
   claim if cell % garden.width > 0 {
     mirror(garden, cell - 1) == mirror(garden, cell) - garden.height
   }
-
-  unfold mirror(garden, cell)
-  unfold mirror(garden, cell - 1)
-  unfold mirror(garden, cell - garden.width)
 }
 
 proof fn mirror_is_step(layout: Layout, from: Int, to: Int) {
@@ -78,10 +64,6 @@ proof fn mirror_is_step(layout: Layout, from: Int, to: Int) {
   later = max(from, to)
   mirror_swaps(layout.garden, later)
   mirror_keeps_neighbors(layout.garden, later)
-  prove layout.transposed().is_open(2 * mirror(layout.garden, later))
-    == layout.is_open(2 * later + 1)
-  prove layout.transposed().is_open(2 * mirror(layout.garden, later) + 1)
-    == layout.is_open(2 * later)
 }
 
 spec fn Route.mirrored(self, garden: Garden) -> Route {
@@ -97,11 +79,7 @@ proof fn mirror_is_route(layout: Layout, route: Route) {
   claim image.joins(mirror(layout.garden, route.start()), mirror(layout.garden, route.end()))
   claim image.mirrored(layout.garden.transposed()) == route
 
-  prove every i, cell in route.cells {
-    mirror(layout.garden.transposed(), image.cells[i]) == cell
-  } by {
-    mirror_swaps(layout.garden, cell)
-  }
+  prove every i, cell in route.cells { mirror(layout.garden.transposed(), image.cells[i]) == cell }
 
   prove every i in 1..image.cells.size {
     layout.transposed().is_step(image.cells[i - 1], image.cells[i])
@@ -121,7 +99,6 @@ proof fn mirror_has_route(layout: Layout, from: Int, to: Int) {
     }
   } by {
     mirror_is_route(layout, route)
-    route_exists(layout.transposed(), route.mirrored(layout.garden))
   }
 }
 

@@ -39,8 +39,6 @@ proof fn choices_after(decided: Layout, is_open: Bool) {
     } else {
       choices_in(decided)
     }
-
-  prove decided.then(is_open).first(decided.openings.size) == decided
 }
 
 proof fn corridor_has_no_choices(decided: Layout) {
@@ -76,7 +74,6 @@ proof fn walks_agree(code: [Letter], one: Layout, other: Layout, count: Int) {
   prove one.first(count) == before.then(answer) and other.first(count) == before.then(other_answer)
   if frontier.forced(before) is none {
     leads_to_first(code, one, count)
-    leads_to_first(code, other, count)
     choices_after(before, answer)
     choices_after(before, other_answer)
     chance = chance_after(before)
@@ -97,12 +94,9 @@ proof fn leads_to_first(code: [Letter], whole: Layout, count: Int) {
   decreases whole.openings.size
   claim coder.leads_to(code, choices_in(whole.first(count)))
 
-  if count == whole.openings.size {
-    prove whole.first(count) == whole
-  } else {
+  if count < whole.openings.size {
     before = whole.first(whole.openings.size - 1)
     coder.leads_to_prefix(code, choices_in(before), choices_in(whole))
     leads_to_first(code, before, count)
-    prove before.first(count) == whole.first(count)
   }
 }
