@@ -57,9 +57,9 @@ Encoding and decoding take about the same time. On four cores of a recent Xeon, 
 | 30 by 30 | 310 | 3 ms | 2 MB |
 | 100 by 100 | 3,529 | 0.03 s | 3 MB |
 | 400 by 200 | 28,480 | 0.65 s | 8 MB |
-| 300 by 300 | 32,059 | 1.5 s | 13 MB |
+| 300 by 300 | 32,059 | 1.5 s | 12 MB |
 | 500 by 500 | 89,223 | 11 s | 34 MB |
-| 1,000,000 by 2 | 404,218 | 0.4 s | 38 MB |
+| 1,000,000 by 2 | 404,218 | 0.4 s | 32 MB |
 
 A 300 by 300 garden takes 2.5 s on one core (`STET_CORES=1`), and 2.1 s on four with only AVX2.
 
@@ -85,6 +85,8 @@ A 300 by 300 garden takes 2.5 s on one core (`STET_CORES=1`), and 2.1 s on four 
   one part in 26^12.
 - A rank-one update's scale is always a finite number, since an answer whose probability is near 0,
   or isn't a number, is stopped before the division (src/laplacian.stet).
+
+The proofs say that the tuned arithmetic runs safely and repeats itself, and not what it comes to.
 
 **Checked on every run,** since no proof follows the probabilities' values. Either check would stop
 the program before it printed anything, and no input is known that fails one:

@@ -39,6 +39,9 @@ pub type InverseLaplacian {
   claim @neighbors[0].fits(@slots) and @neighbors[1].fits(@slots)
   claim @updates[0].fits(@slots) and @updates[1].fits(@slots)
 
+  // No infinity or NaN is ever used as a scale.
+  claim every update in @updates { update.scale.abs() <= 1.01e9 }
+
 // The first cell is grounded, so its row is all zeros.
 pub fn InverseLaplacian.new(garden: Garden) -> InverseLaplacian {
   require garden.width < blocks.max_slots
