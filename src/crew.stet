@@ -104,6 +104,8 @@ fn Crew.new(garden: Garden, slots: Slots, start: Size) -> Crew {
   for i in 0..worker_count {
     invariant jobs.size == i + 1 and are_jobs(jobs, slots, start)
 
+    // Without this, the proof takes a long search.
+    proof shares_are_in_order(slots, i)
     strips = Strips.zeros(share_start(slots, i), share_start(slots, i + 1))
     jobs.push(:apply(Worker { strips, rows: no_rows }))
   }
@@ -155,6 +157,11 @@ fn Crew.work_round(edit self, garden: Garden) {
 // A worker's first strip. The number of blocks before a strip grows as its square.
 fn share_start(slots: Slots, worker: Size) -> Size {
   (blocks.strip_count(slots).pow(2) * worker / worker_count).isqrt()
+}
+
+proof fn shares_are_in_order(slots: Slots, worker: Size) {
+  require worker < worker_count
+  claim share_start(slots, worker) <= share_start(slots, worker + 1) <= blocks.strip_count(slots)
 }
 
 fn run_before(run: Run, slots: Slots, start: Size) -> Run? {
