@@ -59,12 +59,20 @@ test "line endings and trailing blanks don't matter" {
 test "a misdrawn plan is refused, with the place" {
   expect read(each("", "+", "+--+", "+\n|\n+", "+-+\n| |\n+-+", "+--+\n|  |")) fails :bad_shape
   expect read("+--+\n|  |\n+--+--+") fails :uneven(3)
-  expect read("+--+\n|   \n+--+") fails :uneven(2)
   expect read("+--+\n|--|\n+--+") fails :unexpected(2, 2)
   expect read("+--+\n|  +\n+--+") fails :unexpected(2, 4)
   expect read("+  +\n|  |\n+--+") fails :outer_gap(1, 2)
   expect read("+--+\n   |\n+--+") fails :outer_gap(2, 1)
   expect read("+--+\n|  |\n+  +") fails :outer_gap(3, 2)
+}
+
+test "a gate in the east hedge is called a gap" {
+  expect read("+--+\n|   \n+--+") fails :outer_gap(2, 4)
+}
+
+test "a character of several bytes is named, and not its line's length" {
+  expect read("\u{feff}+--+\n|  |\n+--+") fails :unexpected(1, 1)
+  expect read("+--+\n|\u{a0} |\n+--+") fails :unexpected(2, 2)
 }
 
 test "no character of a plan is ignored" {
