@@ -84,3 +84,40 @@ test "no character of a plan is ignored" {
     expect read(plan) fails _
   }
 }
+
+fn fault_in(plan: Str) -> Misdrawn? {
+  _ = read(plan) catch Misdrawn(fault) { return fault }
+  none
+}
+
+// The fault in a plan whose only wrong character is at this place. Either of the two characters
+// between posts is named by the first.
+fn fault_at(garden: Garden, row: Int, column: Int, is_blank: Bool) -> Misdrawn {
+  is_outer_bar = row % 2 == 1 and (column == 0 or column == 3 * garden.width)
+  if is_outer_bar and is_blank { return :outer_gap(row + 1, column + 1) }
+  :unexpected(row + 1, if column % 3 == 2 { column } else { column + 1 })
+}
+
+test "a wrong character is reported where it is" (
+  width: SmallLength,
+  height: SmallLength,
+  seed: Int,
+  pick: u16,
+) {
+  garden = Garden { width, height }
+  var lines = write(nursery.grow(garden, seed)).lines().map(line => copy line)
+  row = Int(pick) % lines.size
+  line = copy lines[row]
+  for column in 0..line.size {
+    for wrong in [" ", "x", "\u{a0}", "│"] {
+      lines[row] = line[..column] + wrong + line[column + 1..]
+
+      // A blank in place of an inner bar is a loop, and at the end of line 1 it changes the width.
+      is_inner_bar = line[column] == '|' and 0 < column < line.size - 1
+      ends_first_line = row == 0 and column == line.size - 1
+      if wrong == " " and (line[column] == ' ' or is_inner_bar or ends_first_line) { continue }
+
+      expect fault_in(lines.join("\n")) == fault_at(garden, row, column, is_blank: wrong == " ")
+    }
+  }
+}
