@@ -58,8 +58,11 @@ pub fn read(plan: [u8]) -> Maze {
 
   lines = plan.trim_end().split('\n').map(line => line.trim_end())
   garden = measure(lines)
+  columns = garden.width * cell_columns + 1
   for row, line in lines {
-    check_line(line, row, is_outer: row == 0 or row == lines.size - 1)
+    invariant every earlier in 0..row { lines[earlier].size == columns }
+
+    check_line(line, row, columns, is_outer: row == 0 or row == lines.size - 1)
   }
 
   Maze.build(garden, wall => {
@@ -72,18 +75,16 @@ pub fn read(plan: [u8]) -> Maze {
 }
 
 fn measure(lines: [[u8]]) -> Garden {
-  claim if succeeds {
-    lines.size == result.height * cell_lines + 1
-      and every line in lines { line.size == result.width * cell_columns + 1 }
+  claim if succeeds { lines.size == result.height * cell_lines + 1 }
+
+  // The first line gives the width, so each of its bytes has to be a column.
+  first = lines.first() else fail Misdrawn.bad_shape
+  if first.find_where(byte => byte >= 0x80) is some(at) {
+    fail Misdrawn.unexpected(1, if at % cell_columns == 2 { at } else { at + 1 })
   }
 
-  first = lines.first() else fail Misdrawn.bad_shape
   width = cells_in(first.size, cell_columns)
   height = cells_in(lines.size, cell_lines)
-  for row, line in lines {
-    if line.size != first.size { fail Misdrawn.uneven(row + 1) }
-  }
-
   Garden.sized(width, height) else fail Misdrawn.too_large
 }
 
@@ -93,20 +94,28 @@ fn cells_in(span: Size, step: Size) -> Length {
   Length.of(span / step) else fail Misdrawn.too_large
 }
 
-fn check_line(line: [u8], row: Size, is_outer: Bool) {
-  require line.size % cell_columns == 1
+// Fails at the first wrong column. A short line is read as if it still had its trailing blanks,
+// since one of those may be a gap in the east hedge.
+fn check_line(line: [u8], row: Size, columns: Size, is_outer: Bool) {
+  require columns % cell_columns == 1
+  claim if succeeds { line.size == columns }
 
   has_posts = row % cell_lines == 0
-  for at in 0..line.size by cell_columns {
-    is_last = at == line.size - 1
-    fits = if has_posts { line[at] == '+' } else { line[at] is '|' | ' ' }
+  for at in 0..columns by cell_columns {
+    is_last = at == columns - 1
+    mark = byte_at(line, at)
+    fits = if has_posts { mark == '+' } else { mark is '|' | ' ' }
     if not fits { fail Misdrawn.unexpected(row + 1, at + 1) }
-    if line[at] == ' ' and (at == 0 or is_last) { fail Misdrawn.outer_gap(row + 1, at + 1) }
+    if mark == ' ' and (at == 0 or is_last) { fail Misdrawn.outer_gap(row + 1, at + 1) }
     if is_last { break }
 
-    between = line[at + 1..at + cell_columns]
-    if has_posts and between == "--" { continue }
-    if between != "  " { fail Misdrawn.unexpected(row + 1, at + 2) }
+    between = [byte_at(line, at + 1), byte_at(line, at + 2)]
+    if has_posts and between == ['-', '-'] { continue }
+    if between != [' ', ' '] { fail Misdrawn.unexpected(row + 1, at + 2) }
     if is_outer { fail Misdrawn.outer_gap(row + 1, at + 2) }
   }
+
+  if line.size != columns { fail Misdrawn.uneven(row + 1) }
 }
+
+fn byte_at(line: [u8], column: Size) -> u8 { line.get(column) else ' ' }
