@@ -4,7 +4,15 @@
 - **Should the gate be recorded?** The spec speaks only of routes between cells. So the outer hedge
   has to be unbroken, and a plan with a gap in it is refused, since the gap wouldn't come back.
 - **Is a check letter worth carving?** The spec asks for as few letters as possible, so there's none.
-  A missing or extra letter is noticed, but a wrong one may well spell a different maze.
+  A wrong letter may well spell a different maze, with no warning. A missing or extra one is usually
+  refused, but not always: DCIDJ is a 4 by 3 maze, and DDCIDJ is a 4 by 4 one. A check letter would
+  catch most such slips, but it would be a new format.
+- **Should there be a limit on a garden's size?** The spec gives none, so the only one is 2^32 posts,
+  and a garden far below that can use up the machine's memory. The ten letters AQNNNNNNAA are a
+  corridor whose plan is 2.5 GB, and decoding it takes 5.5 GB of memory and about 90 seconds. A
+  limit would refuse such letters at once, and real mazes of that size too.
+- **Should a byte-order mark or a no-break space be let through?** Editors and web pages add them
+  unseen. Both are refused, in a plan and in an inscription.
 
 ## Rules that must always hold
 1. My inscription decodes to the very same maze, on any machine and with any later version.
@@ -13,14 +21,14 @@
    possible mazes, whichever maze I planted.
 4. A plan with a loop or a sealed-off cell is refused, and every other well-drawn plan is accepted.
 5. Letters that aren't the inscription of any maze are refused, and never crash the program.
-6. A grown maze is a true maze, and every maze of its size is equally likely.
+6. A grown maze is a true maze, and no maze of its size is favored, beyond what a 64-bit seed can
+   reach.
 
 ## Other rules
-- Case and white space in an inscription are ignored. Apart from that, a maze has just one
-  inscription, and any other ending is refused.
+- Case, spaces, tabs, form feeds and line endings in an inscription are ignored. Apart from that, a
+  maze has just one inscription, and any other ending is refused.
 - Blanks at the ends of a plan's lines, blank lines after it and CR LF endings are ignored.
 - A refused plan's message names the first fault found, counting from 1 at the top left.
-- A garden one cell wide has only one maze, whose code is the single letter A. So ten letters can
-  rightly describe a corridor that's too long to fit in memory.
+- A garden one cell wide has only one maze, whose code is the single letter A.
 - A garden can have up to 2^32 posts, (width + 1) × (height + 1), since they're numbered in 32 bits.
 - `grow` with no `--seed` grows a different maze each time.

@@ -32,6 +32,9 @@ of 4.
 `grow` prints it. The exit code is 1 if a plan or an inscription is refused, as for a loop or a
 sealed-off cell, and 2 for a wrong command line or a failure to read or write.
 
+There's no check letter, so a miscopied inscription can decode to a different maze. Decode what was
+carved, and compare it with the plan.
+
 ## How it works
 
 An inscription is the garden's width and height (src/header.stet), and then an arithmetic code in the
@@ -97,9 +100,11 @@ the program before it printed anything, and no input is known that fails one:
 - That the probabilities are right, against exact determinants, and that they stay far from the
   limit above in the most lopsided mazes.
 - That the code has as many letters as the number of mazes has digits in base 26: for every maze up
-  to 3 by 3, and for random and formal ones beyond that.
+  to 3 by 3, and for random and formal ones beyond that. Where that number is very near a power of
+  26, as at 28 by 5,114, rounding makes some codes a letter longer or shorter.
 - That another machine or a later version rounds in the same way. The tuned probabilities match a
   plain version's to the last bit, however the work is cut up, and on real threads up to 500 cells
   wide (test/last-bit.sh). Five inscriptions, from 30 by 30 to 300 by 300, never change.
 - That `grow` always finds a maze, and makes each 3 by 3 maze equally often.
-- That plans are read, written and drawn rightly, and the command line.
+- That plans are read, written and drawn rightly, that a refusal names the right place, and the
+  command line.

@@ -1,7 +1,7 @@
 // An inscription is a header with the garden's size, and then the arithmetic code of its walls.
 //
 // A maze's probabilities multiply to one over the number of mazes, so the code has as many letters
-// as that number has digits in base 26.
+// as that number has digits in base 26. Rounding can tip that by one, very near a power of 26.
 import ./alphabet { Illegible, Letter, letters_in }
 import ./coder
 import ./garden { Garden }

@@ -75,7 +75,8 @@ test "of all the short codes for a 3 by 3 garden, just its 192 mazes' own are ac
   expect accepted.size == 192
 }
 
-test "a lost or extra letter is noticed, and a wrong one is refused or spells its own maze" (
+// Elsewhere a lost or extra letter can go unnoticed, as NOTES.md says.
+test "a 7 by 5 code with a letter lost, added or changed is refused, or spells its own maze" (
   seed: Int,
   position: u8,
   letter: Letter,
