@@ -87,6 +87,30 @@ test "letters that aren't an inscription are refused" with scenarios {
   })
 }
 
+const too_large = "a garden can have at most 4,000,000 cells"
+
+test "a few letters can't ask for a vast garden" with scenarios {
+  with_tool(() => {
+    // The first two are 2,001 by 2,000 and 1 by 4,000,001.
+    for letters in ["XWLXWKA", "AWVZUUEA", "AQNNNNNNAA", "AORXQTTPSKA"] {
+      expect run_command("decode", input: letters) == refusal("not an inscription: {too_large}")
+    }
+
+    expect run_command("decode", input: "XWKXWKA")
+      == refusal("not an inscription: it has too few letters")
+  })
+}
+
+test "a vast garden isn't grown" with scenarios {
+  with_tool(() => {
+    for size in ["2001 2000", "30000 30000", "1 4000001", "4000001 1", "1 99999999999999999999"] {
+      outcome = run_command("grow {size} --seed 1")
+      expect outcome.exit_code == 2 and outcome.stdout == ""
+      expect outcome.stderr.contains("4,000,000")
+    }
+  })
+}
+
 test "a reader that goes away ends the tool as a broken pipe does" with scenarios {
   with_tool(() => {
     process = start_command("grow 3 3")
