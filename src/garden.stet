@@ -7,9 +7,13 @@
 // Posts and cells are numbered in 32 bits.
 pub const max_posts = 1 << 32
 
+pub const max_cells = 4_000_000
+
 pub type Length = Int where 1 <= it < max_posts
 
-pub data Garden { width: Length, height: Length } where can_number(width, height)
+// Every maze has a Garden, so this bounds the memory that a few letters or digits can ask for.
+pub data Garden { width: Length, height: Length }
+  where can_number(width, height) and width * height <= max_cells
 
 pub type Side = north | west
 
@@ -22,6 +26,15 @@ fn can_number(width: Length, height: Length) -> Bool {
 
 // Returns none if the garden has too many posts to number.
 pub fn Garden.sized(width: Length, height: Length) -> Garden? {
+  // A garden is refused just if it has more than 4,000,000 cells, whatever its shape.
+  claim match result {
+    some(garden) =>
+      garden.width == width and garden.height == height and width * height <= 4_000_000
+    none => width * height > 4_000_000
+  }
+
+  claim never panics
+
   if can_number(width, height) { Garden { width, height } } else { none }
 }
 

@@ -113,7 +113,7 @@ test "no garden has so few mazes that its codes would be refused as too short" {
 }
 
 test "a vast garden with a short code is refused at once" {
-  vast = alphabet.spell(header.write(Garden { width: 60_000, height: 60_000 }))
+  vast = alphabet.spell(header.write(Garden { width: 2_000, height: 2_000 }))
   expect decode("{vast}HEDGE") fails :too_short
 }
 
@@ -126,7 +126,7 @@ test "an inscription that's already carved keeps its meaning" {
 }
 
 test "so is a vast corridor with the wrong code" {
-  (width, height) = each((1, 2_000_000_000), (2_000_000_000, 1))
+  (width, height) = each((1, 4_000_000), (4_000_000, 1))
   vast = alphabet.spell(header.write(Garden { width, height }))
   expect decode(vast) fails :too_short
   expect decode("{vast}B") fails :miscopied

@@ -1,0 +1,50 @@
+#!/bin/sh
+# Runs the built program on gardens at the limit of 4,000,000 cells, and on plans just past it.
+set -e
+
+# Prints the plan of a comb, given its width and height.
+comb() {
+  awk -v w="$1" -v h="$2" 'BEGIN {
+    for (y = 0; y <= h; y++) {
+      for (x = 0; x < w; x++) printf "%s", (y > 0 && y < h) ? "+  " : "+--"
+      print "+"
+      if (y == h) break
+      for (x = 0; x < w; x++) printf "%s", (y == 0 && x > 0) ? "   " : "|  "
+      print "|"
+    }
+  }'
+}
+
+# Takes a width and a height.
+refused() {
+  comb "$1" "$2" > plan
+  for command in draw encode; do
+    status=0
+    timeout 20 "$PROGRAM" "$command" plan > output 2> message || status=$?
+    if [ "$status" -ne 1 ] || [ -s output ] || ! grep -q 4,000,000 message; then
+      echo "$command of $1 by $2 wasn't refused for its size: exit $status, $(cat message)"
+      exit 1
+    fi
+  done
+}
+
+# Takes a width, a height and the inscription's checksum, from before there was a limit.
+accepted() {
+  "$PROGRAM" grow "$1" "$2" --seed 1 > plan
+  "$PROGRAM" draw plan > /dev/null
+  "$PROGRAM" encode plan > inscription
+  [ "$(cksum < inscription)" = "$3" ] || { echo "expected $3, not $(cksum < inscription)"; exit 1; }
+  "$PROGRAM" decode inscription | cmp - plan
+}
+
+refused 2001 2000
+refused 1 4000001
+refused 4000001 1
+
+accepted 1 4000000 "321908010 9"
+accepted 4000000 1 "2413574587 9"
+accepted 16 250000 "2257210045 1362928"
+
+# The largest square is far too slow to encode here.
+"$PROGRAM" grow 2000 2000 --seed 1 > plan
+"$PROGRAM" draw plan > /dev/null
