@@ -7,22 +7,22 @@
   A wrong letter may well spell a different maze, with no warning. A missing or extra one is usually
   refused, but not always: DCIDJ is a 4 by 3 maze, and DDCIDJ is a 4 by 4 one. A check letter would
   catch most such slips, but it would be a new format.
-- **Should there be a limit on a garden's size?** The spec gives none, so the only one is 2^32 posts,
-  and a garden far below that can use up the machine's memory. The ten letters AQNNNNNNAA are a
-  corridor whose plan is 2.5 GB, and decoding it takes 5.5 GB of memory and about 90 seconds. A
-  limit would refuse such letters at once, and real mazes of that size too.
 - **Should a byte-order mark or a no-break space be let through?** Editors and web pages add them
   unseen. Both are refused, in a plan and in an inscription.
 
 ## Rules that must always hold
-1. My inscription decodes to the very same maze, on any machine and with any later version.
+1. Within the limit of rule 7, my maze keeps the inscription that it has today, and that decodes to
+   the very same maze, on any machine and with any later version.
 2. Rounding never rules out a wall, or an opening, that some maze could have.
 3. Apart from its header, my inscription is within a letter or so of the logarithm of the number of
    possible mazes, whichever maze I planted.
-4. A plan with a loop or a sealed-off cell is refused, and every other well-drawn plan is accepted.
+4. A plan with a loop or a sealed-off cell is refused, and every other well-drawn plan within the
+   limit is accepted.
 5. Letters that aren't the inscription of any maze are refused, and never crash the program.
 6. A grown maze is a true maze, and no maze of its size is favored, beyond what a 64-bit seed can
    reach.
+7. No garden of more than 4,000,000 cells is ever grown, read or decoded, and none within that limit
+   is refused for its size.
 
 ## Other rules
 - Case, spaces, tabs, form feeds and line endings in an inscription are ignored. Apart from that, a
@@ -30,5 +30,10 @@
 - Blanks at the ends of a plan's lines, blank lines after it and CR LF endings are ignored.
 - A refused plan's message names the first fault found, counting from 1 at the top left.
 - A garden one cell wide has only one maze, whose code is the single letter A.
-- A garden can have up to 2^32 posts, (width + 1) × (height + 1), since they're numbered in 32 bits.
+- A garden that's too large is refused with a message that gives the limit as 4,000,000, and with
+  nothing on standard output.
+- An inscription's size is judged from its header, whether or not enough letters follow. A header
+  that's cut short has too few letters, unless a side's digits are already past the limit.
+- A plan's size is judged from its first line and its number of lines, before its walls are checked.
+  Its text is still read whole first, since it may have any number of blanks.
 - `grow` with no `--seed` grows a different maze each time.

@@ -32,6 +32,10 @@ of 4.
 `grow` prints it. The exit code is 1 if a plan or an inscription is refused, as for a loop or a
 sealed-off cell, and 2 for a wrong command line or a failure to read or write.
 
+A garden can have at most 4,000,000 cells, its width times its height, whatever its shape. `grow`
+refuses a larger one with exit code 2, and the other commands with 1. A square garden near the limit
+is very slow to encode and decode, since the time grows as the fourth power of its side.
+
 There's no check letter, so a miscopied inscription can decode to a different maze. Decode what was
 carved, and compare it with the plan.
 
@@ -68,7 +72,10 @@ A 300 by 300 garden takes 2.5 s on one core (`STET_CORES=1`), and 2.1 s on four 
 
 ## How sure it is
 
-**Proved,** for gardens of every size:
+**Proved,** for every garden within the limit:
+- No garden of more than 4,000,000 cells is ever made, by any command, and the one check of a size
+  refuses no other (src/garden.stet). Measuring a plan, and reading `grow`'s numbers, are only
+  tested.
 - Whatever `encode` writes for a maze, `decode` never refuses it, and gives back the very same maze.
   Apart from case and white space, it accepts no other letters for that maze. This goes through the
   real `decode`, and holds whatever the probabilities come to, as long as both directions run the

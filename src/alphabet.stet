@@ -1,4 +1,5 @@
 // Inscriptions are written in the letters A to Z, which stand for 0 to 25.
+import ./garden
 
 pub const radix = 26
 
@@ -10,7 +11,7 @@ pub table Illegible | message: LogLine {
   too_short         | "it has too few letters"
   too_long          | "it has too many letters"
   miscopied         | "a letter is wrong"
-  too_large         | "its garden has too many posts to number"
+  too_large         | garden.size_rule
 }
 
 // The letters in some text, whatever else it has.

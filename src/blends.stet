@@ -242,7 +242,7 @@ type Job { segment: Size, conductances: Conductances, needs_copy: Bool = false }
 fn Store.start_sweep(edit self, index: Size, stride: Size, radix: Radix) -> Job? {
   spec swept = schedule.swept_segment(index, stride, radix)
 
-  require index < garden.max_posts, 1 <= stride <= radix
+  require index < garden.max_cells, 1 <= stride <= radix
   proved require if swept is some(segment) { @can_start(segment) }
 
   claim @course == old @course

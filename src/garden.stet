@@ -4,28 +4,24 @@
 // north-west corner of cell (x, y). A wall is the place between two neighboring cells, where a
 // maze has either a hedge or an opening.
 
-// Posts and cells are numbered in 32 bits.
-pub const max_posts = 1 << 32
-
 pub const max_cells = 4_000_000
 
-pub type Length = Int where 1 <= it < max_posts
+// What a larger garden is told.
+pub const size_rule: LogLine = "a garden can have at most 4,000,000 cells"
+
+pub type Length = Int where 1 <= it <= max_cells
 
 // Every maze has a Garden, so this bounds the memory that a few letters or digits can ask for.
-pub data Garden { width: Length, height: Length }
-  where can_number(width, height) and width * height <= max_cells
+pub data Garden { width: Length, height: Length } where width * height <= max_cells
 
 pub type Side = north | west
 
 // The wall on one side of cell (x, y).
 pub data Wall { x: Int, y: Int, side: Side }
 
-fn can_number(width: Length, height: Length) -> Bool {
-  i128(width + 1) * i128(height + 1) <= max_posts
-}
+pub fn Garden.sized(width: Int, height: Int) -> Garden? {
+  require width >= 1, height >= 1
 
-// Returns none if the garden has too many posts to number.
-pub fn Garden.sized(width: Length, height: Length) -> Garden? {
   // A garden is refused just if it has more than 4,000,000 cells, whatever its shape.
   claim match result {
     some(garden) =>
@@ -35,7 +31,7 @@ pub fn Garden.sized(width: Length, height: Length) -> Garden? {
 
   claim never panics
 
-  if can_number(width, height) { Garden { width, height } } else { none }
+  if width <= max_cells / height { Garden { width, height } } else { none }
 }
 
 pub fn Garden.cell_count(self) -> Size { @width * @height }

@@ -6,8 +6,10 @@ test "the walls of a small garden, in order" {
   expect garden.wall_count() == cells.size
 }
 
-test "a garden may have as many posts as can be numbered" {
-  expect Garden.sized(65_535, 65_535)?.post_count() == max_posts
-  expect Garden.sized(65_535, 65_536) is none
-  expect Garden.sized(max_posts - 1, max_posts - 1) is none
+test "a garden may have 4,000,000 cells, whatever its shape" {
+  (width, height) = each((2_000, 2_000), (1, 4_000_000), (4_000_000, 1), (3, 1_333_333))
+  expect Garden.sized(width, height) == Garden { width, height }
+  expect Garden.sized(width + 1, height) is none
+  expect Garden.sized(width, height + 1) is none
+  expect Garden.sized(Int.max_value(), Int.max_value()) is none
 }

@@ -2,7 +2,7 @@ import cli
 import io
 import ./alphabet
 import ./drawing
-import ./garden { Garden, Length }
+import ./garden { Garden, Length, size_rule }
 import ./inscription
 import ./maze { Maze }
 import ./nursery
@@ -32,8 +32,7 @@ fn read_plan(file: cli.File?) -> Maze { plan.read(read_input(file)) }
 fn run(command: Command) -> Text {
   match command {
     :grow(width, height, options) => {
-      garden = Garden.sized(width, height)
-        else fail cli.invalid("gatepost", "the garden has too many posts to number")
+      garden = Garden.sized(width, height) else fail cli.invalid("gatepost", size_rule)
       plan.write(nursery.grow(garden, options.seed else Random.below(Int.max_value())))
     }
     :draw(file) => drawing.draw(read_plan(file))
@@ -42,13 +41,19 @@ fn run(command: Command) -> Text {
   }
 }
 
+// The library's own message leaves out the limit if a side has too many digits for an Int.
+fn with_limit(usage: cli.Error) -> cli.Error {
+  if usage.reason != :invalid or usage.name.unquoted() is not "WIDTH" | "HEIGHT" { return usage }
+  cli.invalid("gatepost", "{usage.name} must be 1 to 4,000,000")
+}
+
 fn main() -> u8 {
   output = run(cli.read<Command>("gatepost")) catch e {
     return match e {
       plan.Misdrawn(reason) => io.report(1, "gatepost: not a plan: {reason}")
       maze.Flaw(reason) => io.report(1, "gatepost: not a maze: {reason}")
       alphabet.Illegible(reason) => io.report(1, "gatepost: not an inscription: {reason.message}")
-      cli.Error(usage) => cli.report(usage)
+      cli.Error(usage) => cli.report(with_limit(usage))
       io.Error(reason) => io.report(2, "gatepost: {reason}")
     }
   }

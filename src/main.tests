@@ -72,6 +72,8 @@ test "a plan becomes an inscription, and comes back" with scenarios {
   })
 }
 
+const too_large = "a garden can have at most 4,000,000 cells"
+
 test "letters that aren't an inscription are refused" with scenarios {
   with_tool(() => {
     for (letters, reason) in [
@@ -80,14 +82,12 @@ test "letters that aren't an inscription are refused" with scenarios {
       ("FDPNRJYPA", "it has too many letters"),
       ("AAB", "a letter is wrong"),
       ("6x4", "it should have only the letters A to Z"),
-      ("ZZZZZZZZZZZZ", "its garden has too many posts to number"),
+      ("ZZZZZZZZZZZZ", too_large),
     ] {
       expect run_command("decode", input: letters) == refusal("not an inscription: {reason}")
     }
   })
 }
-
-const too_large = "a garden can have at most 4,000,000 cells"
 
 test "a few letters can't ask for a vast garden" with scenarios {
   with_tool(() => {
@@ -108,6 +108,10 @@ test "a vast garden isn't grown" with scenarios {
       expect outcome.exit_code == 2 and outcome.stdout == ""
       expect outcome.stderr.contains("4,000,000")
     }
+
+    expect run_command("grow 0 3").stderr == "gatepost: WIDTH must be 1 to 4,000,000 (see --help)\n"
+    expect run_command("grow 3 3 --seed 99999999999999999999").stderr
+      == "gatepost: --seed is out of range (see --help)\n"
   })
 }
 

@@ -5,7 +5,7 @@
 //   +--+  +  +
 //   |        |
 //   +--+--+--+
-import ./garden { Garden, Length, Wall }
+import ./garden { Garden, Wall }
 import ./maze { Maze }
 
 // The columns and lines from one post to the next.
@@ -24,7 +24,7 @@ pub Misdrawn is Shown {
   fn text(self) -> LogLine {
     match self {
       :bad_shape => "a plan of W by H cells needs 2H + 1 lines of 3W + 1 characters"
-      :too_large => "the garden has too many posts to number"
+      :too_large => garden.size_rule
       :uneven(line) => "line {line} isn't the same length as line 1"
       :unexpected(line, column) => "line {line}, column {column}: expected a grid of +, -- and |"
       :outer_gap(line, column) => "line {line}, column {column}: the outer hedge has a gap"
@@ -56,8 +56,10 @@ pub fn write(maze: Maze) -> Text {
 pub fn read(plan: [u8]) -> Maze {
   claim never panics
 
-  lines = plan.trim_end().split('\n').map(line => line.trim_end())
-  garden = measure(lines)
+  // A list of lines can take more memory than their text, so a vast plan is refused before that.
+  grid = plan.trim_end()
+  garden = measure(grid.cut('\n').0.trim_end(), grid.split('\n').count())
+  lines = grid.split('\n').map(line => line.trim_end())
   columns = garden.width * cell_columns + 1
   for row, line in lines {
     invariant every earlier in 0..row { lines[earlier].size == columns }
@@ -74,24 +76,23 @@ pub fn read(plan: [u8]) -> Maze {
   })
 }
 
-fn measure(lines: [[u8]]) -> Garden {
-  claim if succeeds { lines.size == result.height * cell_lines + 1 }
+fn measure(first_line: [u8], line_count: Size) -> Garden {
+  claim if succeeds { line_count == result.height * cell_lines + 1 }
 
   // The first line gives the width, so each of its bytes has to be a column.
-  first = lines.first() else fail Misdrawn.bad_shape
-  if first.find_where(byte => byte >= 0x80) is some(at) {
+  if first_line.find_where(byte => byte >= 0x80) is some(at) {
     fail Misdrawn.unexpected(1, if at % cell_columns == 2 { at } else { at + 1 })
   }
 
-  width = cells_in(first.size, cell_columns)
-  height = cells_in(lines.size, cell_lines)
+  width = cells_in(first_line.size, cell_columns)
+  height = cells_in(line_count, cell_lines)
   Garden.sized(width, height) else fail Misdrawn.too_large
 }
 
 // The number of cells in a span of columns or lines, which starts and ends with a post.
-fn cells_in(span: Size, step: Size) -> Length {
+fn cells_in(span: Size, step: Size) -> Size {
   if span <= step or span % step != 1 { fail Misdrawn.bad_shape }
-  Length.of(span / step) else fail Misdrawn.too_large
+  span / step
 }
 
 // Fails at the first wrong column. A short line is read as if it still had its trailing blanks,

@@ -14,7 +14,7 @@ pub fn is_kept_at_first(snapshot: Size, radix: Radix) -> Bool {
 // up one span of `stride * radix` segments, the sweep comes down the next. It rests for the last
 // stride, whose snapshot is there already.
 pub fn swept_segment(index: Size, stride: Size, radix: Radix) -> Size? {
-  require index < garden.max_posts, 1 <= stride <= radix
+  require index < garden.max_cells, 1 <= stride <= radix
   claim never panics
 
   span = stride * radix
@@ -52,7 +52,7 @@ spec fn front(index: Int, stride: Int, span: Int) -> Int {
 // If a snapshot is due after a round, then a sweep makes it, or else it was due before and no job
 // uses it up.
 pub spec fn is_supplied(snapshot: Int, index: Size, radix: Radix) -> Bool {
-  require index < garden.max_posts
+  require index < garden.max_cells
 
   (near, far) = (swept_segment(index, 1, radix), swept_segment(index, radix, radix))
   is_used_up = snapshot == index + 2 or (far == snapshot - 1 and snapshot % radix != 0)
@@ -70,7 +70,7 @@ pub proof fn first_pass_keeps_enough(snapshot: Size, radix: Radix) {
 pub proof fn jobs_have_snapshots(index: Size, radix: Radix) {
   spec (near, far) = (swept_segment(index, 1, radix), swept_segment(index, radix, radix))
 
-  require index < garden.max_posts
+  require index < garden.max_cells
 
   claim is_due(index + 2, index, radix)
   claim if near is some(segment) { is_due(segment + 1, index, radix) and segment > index + 1 }
@@ -79,7 +79,7 @@ pub proof fn jobs_have_snapshots(index: Size, radix: Radix) {
 }
 
 pub proof fn round_keeps_enough(snapshot: Int, index: Size, radix: Radix) {
-  require index < garden.max_posts
+  require index < garden.max_cells
   claim is_supplied(snapshot, index, radix)
 
   spans_nest(index, radix)

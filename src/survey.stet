@@ -89,7 +89,7 @@ pub fn read_code(garden: Garden, code: [Letter]) -> Maze {
 type Guide = writing(read Maze, Encoder) | reading(Decoder)
 
 fn Guide.is_open(edit self, wall: Wall, chance: Chance) -> Bool {
-  proved require @choices().size < 2 * garden.max_posts
+  proved require @choices().size < 2 * garden.max_cells
   proved require if @source() is :plan(whole) { whole.garden.has(wall) }
   claim never panics
   claim @choices() == (old self).choices() + [Choice { is_yes: result, chance }]
