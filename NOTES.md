@@ -1,14 +1,7 @@
 # Notes
 
 ## Open questions
-- **Should the gate be recorded?** The spec speaks only of routes between cells. So the outer hedge
-  has to be unbroken, and a plan with a gap in it is refused, since the gap wouldn't come back.
-- **Is a check letter worth carving?** The spec asks for as few letters as possible, so there's none.
-  A wrong letter may well spell a different maze, with no warning. A missing or extra one is usually
-  refused, but not always: DCIDJ is a 4 by 3 maze, and DDCIDJ is a 4 by 4 one. A check letter would
-  catch most such slips, but it would be a new format.
-- **Should a byte-order mark or a no-break space be let through?** Editors and web pages add them
-  unseen. Both are refused, in a plan and in an inscription.
+None.
 
 ## Rules that must always hold
 1. Within the limit of rule 7, my maze keeps the inscription that it has today, and that decodes to
@@ -23,12 +16,23 @@
    reach.
 7. No garden of more than 4,000,000 cells is ever grown, read or decoded, and none within that limit
    is refused for its size.
+8. Putting a byte-order mark before a text that has none, or no-break spaces in place of any of its
+   spaces, never changes the answer or the refusal.
 
 ## Other rules
 - Case, spaces, tabs, form feeds and line endings in an inscription are ignored. Apart from that, a
   maze has just one inscription, and any other ending is refused.
 - Blanks at the ends of a plan's lines, blank lines after it and CR LF endings are ignored.
-- A refused plan's message names the first fault found, counting from 1 at the top left.
+- In a plan or an inscription, one UTF-8 byte-order mark at the very start is ignored, and a UTF-8
+  no-break space means just what a space means in its place. Any other mark, any other character
+  outside ASCII and any byte that isn't valid UTF-8 are refused. Neither character is ever printed.
+- A refused plan's message names the first fault found, counting from 1 at the top left. A no-break
+  space is one column, and the leading mark is none.
+- A gap in the outer hedge is refused. The owner has settled that gates are wanted, but they'll have
+  a ticket of their own.
+- An inscription has no check letter by default. The owner has settled that the fewest letters come
+  first. So a wrong letter may well spell a different maze, with no warning. A missing or extra one
+  is usually refused, but not always: DCIDJ is a 4 by 3 maze, and DDCIDJ is a 4 by 4 one.
 - A garden one cell wide has only one maze, whose code is the single letter A.
 - A garden that's too large is refused with a message that gives the limit as 4,000,000, and with
   nothing on standard output.
