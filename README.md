@@ -32,6 +32,9 @@ of 4.
 `grow` prints it. The exit code is 1 if a plan or an inscription is refused, as for a loop or a
 sealed-off cell, and 2 for a wrong command line or a failure to read or write.
 
+Pasted text is fine. One byte-order mark at the very start is ignored, and a no-break space counts as
+a space. Any other character outside ASCII is refused.
+
 A garden can have at most 4,000,000 cells, its width times its height, whatever its shape. `grow`
 refuses a larger one with exit code 2, and the other commands with 1. A square garden near the limit
 is very slow to encode and decode, since the time grows as the fourth power of its side.
@@ -77,15 +80,19 @@ A 300 by 300 garden takes 2.5 s on one core (`STET_CORES=1`), and 2.1 s on four 
   refuses no other (src/garden.stet). Measuring a plan, and reading `grow`'s numbers, are only
   tested.
 - Whatever `encode` writes for a maze, `decode` never refuses it, and gives back the very same maze.
-  Apart from case and white space, it accepts no other letters for that maze. This goes through the
-  real `decode`, and holds whatever the probabilities come to, as long as both directions run the
-  same program (src/inscription.stet). It says nothing of a run that stops at a check below.
+  Apart from case and white space, it accepts no other letters for that maze. This starts from the
+  tidied text (see below), goes through the real `decode`, and holds whatever the probabilities come
+  to, as long as both directions run the same program (src/inscription.stet). It says nothing of a
+  run that stops at a check below.
 - The header and the arithmetic coder each read back what was written (src/header.stet,
   src/coder.stet).
 - No letters can hang `decode` or crash it, and no maze can crash `encode`, except at the checks
   below or by running out of memory. That covers every index and sum in the tuned code, and that each
   snapshot is made before it's needed (src/schedule.stet).
 - No text can crash the reading of a plan, and no maze can crash the writing of one (src/plan.stet).
+- A byte-order mark before a text that has none, or a no-break space in place of any space, leaves
+  the tidied text just the same (src/pasted.stet). That each command reads only the tidied text is
+  only tested.
 - A set of walls is accepted just if there's exactly one route between any two cells. Every maze
   that's read, grown, turned or decoded has that property (src/maze.stet, and src/layout.stet for
   the definition). Finding the walls in a plan's text is only tested.
@@ -111,7 +118,7 @@ the program before it printed anything, and no input is known that fails one:
   26, as at 28 by 5,114, rounding makes some codes a letter longer or shorter.
 - That another machine or a later version rounds in the same way. The tuned probabilities match a
   plain version's to the last bit, however the work is cut up, and on real threads up to 500 cells
-  wide (test/last-bit.sh). Five inscriptions, from 30 by 30 to 300 by 300, never change.
+  wide (test/last-bit.sh). Eight inscriptions, from 30 by 30 to 16 by 250,000, never change.
 - That `grow` always finds a maze, and makes each 3 by 3 maze equally often.
 - That plans are read, written and drawn rightly, that a refusal names the right place, and the
   command line.

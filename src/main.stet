@@ -6,6 +6,7 @@ import ./garden { Garden, Length, size_rule }
 import ./inscription
 import ./maze { Maze }
 import ./nursery
+import ./pasted
 import ./plan
 
 // Turns the plan of a hedge maze into a short inscription, and back.
@@ -23,7 +24,9 @@ data Grow {
 Command is cli.Cli
 Grow is cli.Cli
 
-fn read_input(file: cli.File?) -> List<u8> { io.reader_or_stdin(file?.path()).read_all() }
+fn read_input(file: cli.File?) -> List<u8> {
+  pasted.tidy(io.reader_or_stdin(file?.path()).read_all())
+}
 
 // The plan's text is freed before any work on the maze begins.
 fn read_plan(file: cli.File?) -> Maze { plan.read(read_input(file)) }

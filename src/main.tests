@@ -115,6 +115,84 @@ test "a vast garden isn't grown" with scenarios {
   })
 }
 
+const mark = "\u{feff}"
+
+// Makes each _ a no-break space.
+fn unbroken(text: Str) -> Text { text.replace("_", "\u{a0}") }
+
+test "pasted text is read as it looks" with scenarios {
+  with_tool(() => {
+    lines = [
+      "+--+--+--+--+--+--+",
+      "|_ |_ |_ |_ _  |_ |_",
+      "+_ +_ +_ +_ +--+_ +",
+      "|_ _ _ _ _ _ _ |_ |_",
+      "+--+--+_ +--+_ +_ +",
+      "|_ _ _ _ _  |_ _  |_",
+      "+_ +--+_ +--+--+_ +",
+      "|_ |_ _ _ _ |_ _  |_",
+      "+--+--+--+--+--+--+",
+      "_",
+    ]
+    write_file("plan.txt", unbroken("{mark}{lines.join("\r\n")}\r\n"))
+    expect run_command("encode plan.txt") == CommandResult { stdout: "FDPNRJYP\n" }
+    expect run_command("decode", input: unbroken("{mark}FDPN_rjyp_\n"))
+      == CommandResult { stdout: sample }
+    expect run_command("draw", input: unbroken("{mark}+--+--+\n|_____x\n+--+--+\n"))
+      == refusal("not a plan: line 2, column 7: expected a grid of +, -- and |")
+  })
+}
+
+test "any other mark, character outside ASCII or stray byte is refused" with scenarios {
+  var strays = [mark, "\u{2007}", "\u{202f}", "\u{200b}", "\u{85}", "à"].map(s => copy s.bytes)
+  strays.append([[0xa0], [0xc2], [0xc2, 0xc2, 0xa0, 0xa0], [0xef, 0xbb], [0xff, 0xfe]])
+  with_tool(
+    () => for stray in strays {
+      for letters in [concat([mark, stray, "FDPNRJYP"]), concat(["FDPN", stray, "RJYP\n"])] {
+        expect run_command("decode", input: letters)
+          == refusal("not an inscription: it should have only the letters A to Z")
+      }
+
+      for (text, place) in [
+        (concat([mark, stray, "+--+\n|  |\n+--+\n"]), "line 1, column 1"),
+        (concat(["+--+\n", stray, "|  |\n+--+\n"]), "line 2, column 1"),
+        (concat([unbroken("+--+\n|__"), stray, "\n+--+\n"]), "line 2, column 4"),
+      ] {
+        expect run_command("draw", input: text)
+          == refusal("not a plan: {place}: expected a grid of +, -- and |")
+      }
+    }
+  )
+}
+
+test "a leading mark and no-break spaces never change an answer or a refusal" (
+  damage: (u8, u8)?,
+  picks: u64,
+) with scenarios {
+  with_tool(() => {
+    plan_text = sample.replace("\n", " \n") + "  \n"
+    for (command, whole) in [
+      ("draw", plan_text),
+      ("encode", plan_text),
+      ("decode", " FDPN RJYP "),
+    ] {
+      var text = copy whole.bytes
+      if damage is some((at, byte)) { text[Int(at) % text.size] = byte }
+
+      var copied = if picks % 2 == 0 { copy mark.bytes } else { [] }
+      for at, byte in text {
+        is_picked = byte == ' ' and (picks >> (1 + at % 63)) & 1 == 0
+        if is_picked { copied.extend("\u{a0}") } else { copied.push(byte) }
+      }
+
+      write_file("copied", copied)
+      expected = run_command(command, input: text)
+      expect run_command(command, input: copied) == expected
+      expect run_command("{command} copied") == expected
+    }
+  })
+}
+
 test "a reader that goes away ends the tool as a broken pipe does" with scenarios {
   with_tool(() => {
     process = start_command("grow 3 3")

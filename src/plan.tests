@@ -72,7 +72,7 @@ test "a gate in the east hedge is called a gap" {
 
 test "a character of several bytes is named, and not its line's length" {
   expect read("\u{feff}+--+\n|  |\n+--+") fails :unexpected(1, 1)
-  expect read("+--+\n|\u{a0} |\n+--+") fails :unexpected(2, 2)
+  expect read("+--+\n|\u{ad} |\n+--+") fails :unexpected(2, 2)
 }
 
 test "no character of a plan is ignored" {
@@ -109,7 +109,7 @@ test "a wrong character is reported where it is" (
   row = Int(pick) % lines.size
   line = copy lines[row]
   for column in 0..line.size {
-    for wrong in [" ", "x", "\u{a0}", "│"] {
+    for wrong in [" ", "x", "\u{ad}", "│"] {
       lines[row] = line[..column] + wrong + line[column + 1..]
 
       // A blank in place of an inner bar is a loop, and at the end of line 1 it changes the width.
