@@ -43,14 +43,8 @@ proof fn spaces_agree(before: [u8], after: [u8]) {
 
   if before.is_empty() {
     first_step(unbroken)
-    first_step(plain)
-    prove unbroken[2..] == after and plain[1..] == after
   } else {
     spec step = if no_break_space.is_prefix_of(before) { 2 } else { 1 }
-    first_step(unbroken)
-    first_step(plain)
-    prove unbroken[step..] == before[step..] + no_break_space + after
-    prove plain[step..] == before[step..] + " ".bytes + after
     spaces_agree(before[step..], after)
   }
 }
@@ -64,15 +58,4 @@ proof fn first_step(text: [u8]) {
     } else {
       text[..1] + spaced(text[1..])
     }
-
-  if no_break_space.is_prefix_of(text) {
-    prove appears_at(text, no_break_space, 0)
-    prove text.find_bytes(no_break_space) == 0
-  } else if text.find_bytes(no_break_space) is some(at) {
-    prove at > 0 and appears_at(text[1..], no_break_space, at - 1)
-    prove text[1..].find_bytes(no_break_space) == at - 1
-    prove text[1..][at + 1..] == text[at + 2..]
-  } else {
-    prove text[1..].find_bytes(no_break_space) is none
-  }
 }
