@@ -25,7 +25,8 @@ None.
 - Blanks at the ends of a plan's lines, blank lines after it and CR LF endings are ignored.
 - In a plan or an inscription, one UTF-8 byte-order mark at the very start is ignored, and a UTF-8
   no-break space means just what a space means in its place. Any other mark, any other character
-  outside ASCII and any byte that isn't valid UTF-8 are refused. Neither character is ever printed.
+  outside ASCII and any byte that isn't valid UTF-8 are refused. Neither character is ever printed,
+  unless a message quotes a file's name or another word of the command line that has one.
 - A refused plan's message names the first fault found, counting from 1 at the top left. A no-break
   space is one column, and the leading mark is none.
 - A gap in the outer hedge is refused. The owner has settled that gates are wanted, but they'll have
@@ -37,7 +38,8 @@ None.
 - A garden that's too large is refused with a message that gives the limit as 4,000,000, and with
   nothing on standard output.
 - An inscription's size is judged from its header, whether or not enough letters follow. A header
-  that's cut short has too few letters, unless a side's digits are already past the limit.
+  that's cut short has too few letters, unless a side's digits are already past the limit. A
+  character that isn't a letter or white space is reported first, wherever it is.
 - A plan's size is judged from its first line and its number of lines, before its walls are checked.
   Its text is still read whole first, since it may have any number of blanks.
 - `grow` with no `--seed` grows a different maze each time.
