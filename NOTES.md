@@ -4,16 +4,18 @@
 None.
 
 ## Rules that must always hold
-1. Within the limit of rule 7, my maze keeps the inscription that it has today, and that decodes to
-   the very same maze, on any machine and with any later version.
-2. Rounding never rules out a wall, or an opening, that some maze could have.
+1. Within the limit of rule 7, my maze has just one inscription, and keeps it, with gates or
+   without. That decodes to the very same walls and gates, on any machine and with any later
+   version.
+2. Rounding never rules out a wall, an opening or a gate that some maze could have.
 3. Apart from its header, my inscription is within a letter or so of the logarithm of the number of
-   possible mazes, whichever maze I planted.
+   possible mazes of its size with as many gates, whichever maze I planted and wherever its gates
+   are. G gates add to the header at most one letter, and as many as a width of G takes.
 4. A plan with a loop or a sealed-off cell is refused, and every other well-drawn plan within the
-   limit is accepted.
+   limit is accepted. Opening or closing gates never changes which, since no route goes outside.
 5. Letters that aren't the inscription of any maze are refused, and never crash the program.
 6. A grown maze is a true maze, and no maze of its size is favored, beyond what a 64-bit seed can
-   reach.
+   reach. A seed grows the same inner walls with gates as without.
 7. No garden of more than 4,000,000 cells is ever grown, read or decoded, and none within that limit
    is refused for its size.
 8. Putting a byte-order mark before a text that has none, or no-break spaces in place of any of its
@@ -22,19 +24,28 @@ None.
 ## Other rules
 - Case, spaces, tabs, form feeds and line endings in an inscription are ignored. Apart from that, a
   maze has just one inscription, and any other ending is refused.
-- Blanks at the ends of a plan's lines, blank lines after it and CR LF endings are ignored.
+- Blanks at the ends of a plan's lines, blank lines after it and CR LF endings are ignored. A short
+  line of cells, even an empty one, is read as if filled out with spaces, and so has an east gate. A
+  short line of posts is refused, and so is any line that's too long.
+- No line of a printed plan or picture ends in a blank, so a line of cells may be empty.
 - In a plan or an inscription, one UTF-8 byte-order mark at the very start is ignored, and a UTF-8
   no-break space means just what a space means in its place. Any other mark, any other character
   outside ASCII and any byte that isn't valid UTF-8 are refused. Neither character is ever printed,
   unless a message quotes a file's name or another word of the command line that has one.
 - A refused plan's message names the first fault found, counting from 1 at the top left. A no-break
   space is one column, and the leading mark is none.
-- A gap in the outer hedge is refused. The owner has settled that gates are wanted, but they'll have
-  a ticket of their own.
+- Any of the outer hedge's 2(W + H) places may be a gate, from none to all. Half a gap or a missing
+  `+` is refused.
+- `--gates` refuses an empty list, or the first name that's malformed, repeated or off the garden,
+  with exit code 2 and nothing on standard output. The message quotes the name as it was typed. A
+  name's number is just digits, with no sign or spaces, and N01 is the same gate as N1.
 - An inscription has no check letter by default. The owner has settled that the fewest letters come
   first. So a wrong letter may well spell a different maze, with no warning. A missing or extra one
   is usually refused, but not always: DCIDJ is a 4 by 3 maze, and DDCIDJ is a 4 by 4 one.
-- A garden one cell wide has only one maze, whose code is the single letter A.
+- A garden one cell wide has only one maze without gates, whose code is the single letter A. With
+  more than one letter after such a header, the letters are read as a gated maze's, and any refusal
+  is about that reading.
+- An inscription whose header has more gates than its garden has places is refused.
 - A garden that's too large is refused with a message that gives the limit as 4,000,000, and with
   nothing on standard output.
 - An inscription's size is judged from its header, whether or not enough letters follow. A header
