@@ -2,7 +2,8 @@
 //
 // Cells and posts are both numbered row by row from the north-west, and post (x, y) is the
 // north-west corner of cell (x, y). A wall is the place between two neighboring cells, where a
-// maze has either a hedge or an opening.
+// maze has either a hedge or an opening. A place is an outer side of a cell, where a maze has
+// either the outer hedge or a gate.
 
 pub const max_cells = 4_000_000
 
@@ -18,6 +19,9 @@ pub type Side = north | west
 
 // The wall on one side of cell (x, y).
 pub data Wall { x: Int, y: Int, side: Side }
+
+// The four sides of the outer hedge, in the order that their places are numbered.
+pub type Border = north | south | west | east
 
 pub fn Garden.sized(width: Int, height: Int) -> Garden? {
   require width >= 1, height >= 1
@@ -37,6 +41,7 @@ pub fn Garden.sized(width: Int, height: Int) -> Garden? {
 pub fn Garden.cell_count(self) -> Size { @width * @height }
 pub fn Garden.wall_count(self) -> Size { 2 * @cell_count() - @width - @height }
 pub fn Garden.post_count(self) -> Size { (@width + 1) * (@height + 1) }
+pub fn Garden.place_count(self) -> Size { 2 * (@width + @height) }
 pub fn Garden.cell(self, x: Int, y: Int) -> Size { y * @width + x }
 pub fn Garden.post(self, x: Int, y: Int) -> Size { y * (@width + 1) + x }
 
@@ -77,6 +82,23 @@ pub fn Garden.posts_of(self, wall: Wall) -> (Size, Size) {
 pub fn Garden.is_outer_post(self, post: Size) -> Bool {
   (x, y) = (post % (@width + 1), post / (@width + 1))
   x == 0 or y == 0 or x == @width or y == @height
+}
+
+pub fn Garden.length_of(self, border: Border) -> Length {
+  if border is :north | :south { @width } else { @height }
+}
+
+// Numbers the places. `along` counts cells from the west, or from the north, starting at 0.
+pub fn Garden.place(self, border: Border, along: Int) -> Size {
+  require 0 <= along < @length_of(border)
+  claim result < @place_count()
+
+  match border {
+    :north => along
+    :south => @width + along
+    :west => 2 * @width + along
+    :east => 2 * @width + @height + along
+  }
 }
 
 // Visits the walls in the order that they're inscribed: cell by cell, north and then west. The

@@ -5,6 +5,8 @@ import ./garden { Garden, Wall }
 
 // Whether each wall is open, by its position: cell n's north wall is at 2n, and its west wall is at
 // 2n + 1. Walls past the end of the list are undecided, and no route goes through them.
+//
+// A layout has no gates, since the outside isn't a cell and no route goes through it.
 pub spec data Layout { garden: Garden, openings: List<Bool> }
 
 pub spec data Route { cells: List<Int> }
@@ -12,7 +14,7 @@ pub spec data Route { cells: List<Int> }
 // There's exactly one route between any two cells.
 pub spec fn Layout.is_maze(self) -> Bool { @is_complete() and @has_all_routes() and @has_no_loop() }
 
-// Every wall is decided, and the outer hedge is unbroken.
+// Every wall is decided, and no opening is in the outer hedge.
 pub spec fn Layout.is_complete(self) -> Bool {
   @openings.size == 2 * @garden.cell_count() and @is_enclosed()
 }

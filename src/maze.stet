@@ -1,10 +1,15 @@
 // A maze has exactly one route between any two cells. Only this module can make one.
 import graph { UnionFind }
-import ./garden { Garden, Wall }
+import ./garden { Border, Garden, Wall }
 import ./layout { Layout }
 
-pub type Maze { pub readonly garden: Garden, openings: List<Bool> }
+pub type Maze {
+  pub readonly garden: Garden,
+  openings: List<Bool>,
+  pub readonly gates: List<Bool>,  // Whether each place is a gate, by `Garden.place`.
+}
   claim Layout { garden: @garden, openings: @openings }.is_maze()
+  claim @gates.size == @garden.place_count()
 
 pub spec fn Maze.layout(self) -> Layout { Layout { garden: @garden, openings: @openings } }
 
@@ -20,7 +25,8 @@ pub Flaw is Shown {
   }
 }
 
-// Takes whether each wall is open, by its position in a Layout. Fails with the first Flaw.
+// Takes whether each wall is open, by its position in a Layout. Fails with the first Flaw. The maze
+// has no gates yet.
 pub fn Maze.from_openings(garden: Garden, take openings: List<Bool>) -> Maze {
   spec given = Layout { garden, openings: old openings }
   proved require given.is_complete()
@@ -53,7 +59,7 @@ pub fn Maze.from_openings(garden: Garden, take openings: List<Bool>) -> Maze {
     }
   }
 
-  Maze { garden, openings }
+  Maze { garden, openings, gates: List.filled(garden.place_count(), false) }
 }
 
 // Builds a maze by asking about each wall once, in the order of `Garden.each_wall`. Fails with a
@@ -64,15 +70,59 @@ pub fn Maze.build<E>(garden: Garden, is_open: fn(Wall) -> Bool fails E) -> Maze 
   Maze.from_openings(garden, openings)
 }
 
+// Opens just these gates, and closes any others.
+pub fn Maze.with_gates(take self, take gates: List<Bool>) -> Maze {
+  require gates.size == @garden.place_count()
+
+  // Any gates will do, and they change no wall.
+  claim result.gates == gates and result.layout() == @layout()
+  claim never panics
+
+  Maze { ..self, gates }
+}
+
+pub fn Maze.has_gate(self, border: Border, along: Int) -> Bool {
+  require 0 <= along < @garden.length_of(border)
+
+  @gates[@garden.place(border, along)]
+}
+
+pub fn Maze.gate_count(self) -> Size { @gates.count(is_gate => is_gate) }
+
 pub fn Maze.is_open(self, wall: Wall) -> Bool {
   require @garden.has(wall)
 
   @openings[@garden.position(wall)]
 }
 
+// Whether a hedge runs east from post (x, y).
+pub fn Maze.runs_east(self, x: Int, y: Int) -> Bool {
+  require 0 <= y <= @garden.height
+
+  if x < 0 or x >= @garden.width { return false }
+  if y == 0 { return not @has_gate(:north, x) }
+  if y == @garden.height { return not @has_gate(:south, x) }
+  not @is_open(Wall { x, y, side: :north })
+}
+
+// Whether a hedge runs south from post (x, y).
+pub fn Maze.runs_south(self, x: Int, y: Int) -> Bool {
+  require 0 <= x <= @garden.width
+
+  if y < 0 or y >= @garden.height { return false }
+  if x == 0 { return not @has_gate(:west, y) }
+  if x == @garden.width { return not @has_gate(:east, y) }
+  not @is_open(Wall { x, y, side: :west })
+}
+
+// The west and east borders change places with the north and south ones.
+pub spec fn Maze.transposed_gates(self) -> [Bool] {
+  @gates[2 * @garden.width..] + @gates[..2 * @garden.width]
+}
+
 // Swaps rows with columns.
 pub fn Maze.transposed(self) -> Maze {
-  claim result.layout() == @layout().transposed()
+  claim result.layout() == @layout().transposed() and result.gates == @transposed_gates()
   claim never panics
 
   garden = @garden.transposed()
@@ -89,5 +139,6 @@ pub fn Maze.transposed(self) -> Maze {
   }
 
   proof layout.transposed_maze_is_maze(@layout())
-  Maze { garden, openings }
+  first_west = @garden.place(:west, 0)
+  Maze { garden, openings, gates: @gates[first_west..] + @gates[..first_west] }
 }

@@ -1,4 +1,5 @@
-import ./samples
+import ./nursery
+import ./samples { SmallLength }
 
 type Spot = (Int, Int)
 
@@ -49,4 +50,20 @@ test "transposing swaps rows with columns" {
   comb = Maze.build(Garden { width: 3, height: 2 }, wall => wall.y == 0 or wall.side == :north)
   expect comb.transposed()
     == Maze.build(Garden { width: 2, height: 3 }, wall => wall.x == 0 or wall.side == :west)
+}
+
+test "transposing moves each hedge and gate with its post" (
+  width: SmallLength,
+  height: SmallLength,
+  seed: Int,
+) {
+  garden = Garden { width, height }
+  maze = nursery.grow(garden, seed).with_gates(samples.random_gates(garden, seed))
+  turned = maze.transposed()
+  for y in 0..=height {
+    for x in 0..=width {
+      expect turned.runs_south(y, x) == maze.runs_east(x, y)
+      expect turned.runs_east(y, x) == maze.runs_south(x, y)
+    }
+  }
 }

@@ -1,10 +1,12 @@
 // Reads and writes plans, which look like this:
 //
-//   +--+--+--+
+//   +  +--+--+
 //   |     |  |
 //   +--+  +  +
-//   |        |
+//   |
 //   +--+--+--+
+//
+// This one has a gate in the north hedge, and one in the east.
 import ./garden { Garden, Wall }
 import ./maze { Maze }
 
@@ -36,20 +38,28 @@ pub fn write(maze: Maze) -> Text {
   claim never panics
 
   var plan = ""
-  for y in 0..maze.garden.height {
+  for y in 0..=maze.garden.height {
     for x in 0..maze.garden.width {
-      plan.add(if maze.is_open(Wall { x, y, side: :north }) { "+  " } else { "+--" })
+      plan.add(if maze.runs_east(x, y) { "+--" } else { "+  " })
     }
 
     plan.add("+\n")
+    if y == maze.garden.height { break }
     for x in 0..maze.garden.width {
-      plan.add(if maze.is_open(Wall { x, y, side: :west }) { "   " } else { "|  " })
+      plan.add(if maze.runs_south(x, y) { "|  " } else { "   " })
     }
 
-    plan.add("|\n")
+    if maze.runs_south(maze.garden.width, y) { plan.push('|') }
+    end_line(edit plan)
   }
 
-  plan + "+--".repeat(maze.garden.width) + "+\n"
+  plan
+}
+
+// Ends a line without the blanks that an east gate leaves.
+pub fn end_line(edit text: Text) {
+  while text.bytes.last() == ' ' { _ = text.pop() }
+  text.push('\n')
 }
 
 // Ignores blanks at the ends of lines, and blank lines at the end.

@@ -18,6 +18,24 @@ test "a plan's hedges are read from the right places" {
   expect write(maze) == sample
 }
 
+const gated_sample = """
+  +  +--+--+
+        |  |
+  +--+  +  +
+  |
+  +--+--+  +
+
+  """
+
+fn gated_maze() -> Maze {
+  samples.with_gates_at(read(sample), [(:north, 0), (:south, 2), (:west, 0), (:east, 1)])
+}
+
+test "gates are written as gaps, and no line ends in a blank" {
+  expect write(gated_maze()) == gated_sample
+  expect write(read("+--+\n|  |\n+--+").with_gates(List.filled(4, true))) == "+  +\n\n+  +\n"
+}
+
 test "every small maze's plan reads back" {
   for maze in samples.all_mazes(Garden { width: each(1..=3), height: each(1..=3) }) {
     expect read(write(maze)) == maze

@@ -1,5 +1,6 @@
 // Gardens and mazes for the other tests.
-import ./garden { Garden, Wall }
+import random
+import ./garden { Border, Garden, Wall }
 import ./maze { Maze }
 
 pub fn walls_of(garden: Garden) -> List<Wall> {
@@ -27,6 +28,22 @@ pub fn all_mazes(garden: Garden) -> List<Maze> {
   }
 
   mazes
+}
+
+// Opens the gates at these borders, and this far along them.
+pub fn with_gates_at(maze: Maze, spots: [(Border, Int)]) -> Maze {
+  var gates = List.filled(maze.garden.place_count(), false)
+  for (border, along) in spots { gates[maze.garden.place(border, along)] = true }
+  maze.with_gates(gates)
+}
+
+// Any number of gates is as likely as any other, from none to all.
+pub fn random_gates(garden: Garden, seed: Int) -> List<Bool> {
+  var rng = random.new(seed)
+  count = rng.below(garden.place_count() + 1)
+  var gates = List.filled_by(garden.place_count(), place => place < count)
+  rng.shuffle(edit gates)
+  gates
 }
 
 // The side of a garden that's quick to test.
