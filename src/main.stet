@@ -3,6 +3,7 @@ import io
 import ./alphabet
 import ./drawing
 import ./garden { Garden, Length, size_rule }
+import ./gate_names
 import ./inscription
 import ./maze { Maze }
 import ./nursery
@@ -18,11 +19,12 @@ type Command =
   | decode(file: cli.File?)                    // print the plan for an inscription
 
 data Grow {
-  seed: Int?,  // the same seed grows the same maze
+  seed: Int?,           // the same seed grows the same maze
+  gates: cli.AnyText?,  // the gates to open, such as N1,E4, counting cells from the west or north
 }
 
 Command is cli.Cli
-Grow is cli.Cli
+Grow is cli.Cli { gates as "--gates NAMES" }
 
 fn read_input(file: cli.File?) -> List<u8> {
   pasted.tidy(io.reader_or_stdin(file?.path()).read_all())
@@ -31,12 +33,22 @@ fn read_input(file: cli.File?) -> List<u8> {
 // The plan's text is freed before any work on the maze begins.
 fn read_plan(file: cli.File?) -> Maze { plan.read(read_input(file)) }
 
+// The names are read first, so that a wrong one is refused at once.
+fn grow(garden: Garden, options: Grow) -> Maze {
+  gates = match options.gates {
+    some(names) => gate_names.read(garden, names.text())
+    none => List.filled(garden.place_count(), false)
+  }
+
+  nursery.grow(garden, options.seed else Random.below(Int.max_value())).with_gates(gates)
+}
+
 // Returns what the command prints.
 fn run(command: Command) -> Text {
   match command {
     :grow(width, height, options) => {
       garden = Garden.sized(width, height) else fail cli.invalid("gatepost", size_rule)
-      plan.write(nursery.grow(garden, options.seed else Random.below(Int.max_value())))
+      plan.write(grow(garden, options))
     }
     :draw(file) => drawing.draw(read_plan(file))
     :encode(file) => inscription.encode(read_plan(file)) + "\n"
@@ -56,6 +68,7 @@ fn main() -> u8 {
       plan.Misdrawn(reason) => io.report(1, "gatepost: not a plan: {reason}")
       maze.Flaw(reason) => io.report(1, "gatepost: not a maze: {reason}")
       alphabet.Illegible(reason) => io.report(1, "gatepost: not an inscription: {reason.message}")
+      gate_names.Misnamed(reason) => cli.report(cli.invalid("gatepost", "--gates: {reason}"))
       cli.Error(usage) => cli.report(with_limit(usage))
       io.Error(reason) => io.report(2, "gatepost: {reason}")
     }

@@ -72,6 +72,41 @@ test "a plan becomes an inscription, and comes back" with scenarios {
   })
 }
 
+const gated_sample = """
+  +  +--+--+--+--+--+
+  |  |  |  |     |  |
+  +  +  +  +  +--+  +
+  |              |  |
+  +--+--+  +--+  +  +
+  |           |     |
+  +  +--+  +--+--+  +
+  |  |        |
+  +--+--+--+--+--+--+
+
+  """
+
+test "grow opens the named gates, and keeps the seed's inner walls" with scenarios {
+  with_tool(() => {
+    expect run_command("grow 6 4 --seed 1") == CommandResult { stdout: sample }
+    expect run_command("grow 6 4 --seed 1 --gates e4,N1") == CommandResult { stdout: gated_sample }
+  })
+}
+
+test "a wrong list of gates exits with 2, and the name at fault is quoted" with scenarios {
+  with_tool(() => {
+    for (option, reason) in [
+      ("--gates=", "it needs at least one name, such as N1"),
+      ("--gates N6,E5", `"E5" is off the garden`),
+      ("--gates N1,n1", `"n1" is repeated`),
+      ("--gates N1,", `"" isn't N, E, S or W and then a cell's number`),
+      ("--gates -N1", `"-N1" isn't N, E, S or W and then a cell's number`),
+    ] {
+      expect run_command("grow 6 4 {option}")
+        == CommandResult { exit_code: 2, stderr: "gatepost: --gates: {reason} (see --help)\n" }
+    }
+  })
+}
+
 const too_large = "a garden can have at most 4,000,000 cells"
 
 test "letters that aren't an inscription are refused" with scenarios {
