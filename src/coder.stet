@@ -26,6 +26,15 @@ pub fn to_chance(probability: F64) -> Chance {
   (probability * F64(certainty)).round().to_int_clamped(1, certainty - 1)
 }
 
+// The Chance that's nearest to `portion` out of `total`.
+pub fn share_of(portion: Int, total: Int) -> Chance {
+  require 0 < portion < total <= 1 << 30
+  claim 2 * (result * total - portion * certainty).abs() <= total
+  claim never panics
+
+  (portion * certainty + total / 2) / total
+}
+
 // The width of the part that stands for yes.
 fn yes_width(width: Width, chance: Chance) -> Int {
   // Both answers have room.

@@ -66,3 +66,11 @@ test "no probability rounds to a certainty" {
   expect to_chance(each(0.0, 1e-300, -0.1, -F64.infinity())) == 1
   expect to_chance(each(1.0, 1.0 - 1e-12, 1.1, F64.infinity())) == certainty - 1
 }
+
+test share_of {
+  1, 2                 => even
+  1, 3                 => 1_431_655_765
+  2, 3                 => 2_863_311_531
+  1, 8_000_002         => 537
+  8_000_001, 8_000_002 => 4_294_966_759
+}

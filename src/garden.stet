@@ -7,6 +7,9 @@
 
 pub const max_cells = 4_000_000
 
+// A corridor has the longest outer hedge.
+pub const max_places = 2 * (max_cells + 1)
+
 // What a larger garden is told.
 pub const size_rule: LogLine = "a garden can have at most 4,000,000 cells"
 
@@ -41,7 +44,6 @@ pub fn Garden.sized(width: Int, height: Int) -> Garden? {
 pub fn Garden.cell_count(self) -> Size { @width * @height }
 pub fn Garden.wall_count(self) -> Size { 2 * @cell_count() - @width - @height }
 pub fn Garden.post_count(self) -> Size { (@width + 1) * (@height + 1) }
-pub fn Garden.place_count(self) -> Size { 2 * (@width + @height) }
 pub fn Garden.cell(self, x: Int, y: Int) -> Size { y * @width + x }
 pub fn Garden.post(self, x: Int, y: Int) -> Size { y * (@width + 1) + x }
 
@@ -82,6 +84,12 @@ pub fn Garden.posts_of(self, wall: Wall) -> (Size, Size) {
 pub fn Garden.is_outer_post(self, post: Size) -> Bool {
   (x, y) = (post % (@width + 1), post / (@width + 1))
   x == 0 or y == 0 or x == @width or y == @height
+}
+
+pub fn Garden.place_count(self) -> Size {
+  claim result <= max_places
+
+  2 * (@width + @height)
 }
 
 pub fn Garden.length_of(self, border: Border) -> Length {

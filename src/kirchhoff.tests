@@ -73,6 +73,13 @@ pub fn log_maze_count(garden: Garden) -> F64 {
   total
 }
 
+// The natural logarithm of the number of ways to choose `count` of the places.
+pub fn log_ways_to_choose(places: Int, count: Int) -> F64 {
+  var total = 0.0
+  for i in 0..count { total += (F64(places - i) / F64(i + 1)).ln() }
+  total
+}
+
 fn eigenvalue(i: Int, length: Int) -> F64 {
   (2.0 * (math.pi * F64(i) / F64(2 * length)).sin()).powi(2)
 }
