@@ -12,6 +12,7 @@ pub table Illegible | message: LogLine {
   too_long          | "it has too many letters"
   miscopied         | "a letter is wrong"
   too_large         | garden.size_rule
+  too_many_gates    | "it has more gates than its outer hedge has room for"
 }
 
 // The letters in some text, whatever else it has.

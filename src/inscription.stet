@@ -1,13 +1,15 @@
-// An inscription is a header with the garden's size, and then the arithmetic code of its walls.
+// An inscription is a header with the garden's size and the number of gates, and then the
+// arithmetic code of its gates and its walls.
 //
-// A maze's probabilities multiply to one over the number of mazes, so the code has as many letters
-// as that number has digits in base 26. Rounding can tip that by one, very near a power of 26.
+// A maze's probabilities multiply to one over the number of mazes with that header, so the code has
+// as many letters as that number has digits in base 26. Rounding can tip that by one, very near a
+// power of 26.
 import ./alphabet { Illegible, Letter, letters_in }
 import ./coder
 import ./garden { Garden }
-import ./header
-import ./layout { Layout }
-import ./maze { Maze }
+import ./header { Header }
+import ./layout
+import ./maze { Design, Maze }
 import ./survey
 
 pub fn encode(maze: Maze) -> Text {
@@ -24,7 +26,7 @@ pub fn encode(maze: Maze) -> Text {
 
   // A code's length depends on the values of its chances, which no proof follows.
   if code.size < min_letters(maze.garden) { code_is_too_short() }
-  alphabet.spell(header.write(maze.garden) + code)
+  alphabet.spell(header.write(header_of(maze)) + code)
 }
 
 pub fn decode(inscription: [u8]) -> Maze {
@@ -42,26 +44,31 @@ pub fn decode(inscription: [u8]) -> Maze {
   claim never panics except [survey.precision_is_lost]
 
   letters = alphabet.read(inscription)
-  (garden, code) = header.read(letters)
+  (head, code) = header.read(letters)
+  garden = head.garden
   prove every maze: Maze {
-    spells(letters, maze) == (maze.garden == garden and is_code_of(code, maze))
+    spells(letters, maze) == (header_of(maze) == head and is_code_of(code, maze))
   }
 
   // A few stray letters mustn't start the work of a vast garden.
   if code.size < min_letters(garden) { fail Illegible.too_short }
 
   prove every maze: Maze {
-    upright(maze).is_maze() and maze.layout().transposed().transposed() == maze.layout()
+    upright(maze).is_maze() and maze.design().transposed().transposed() == maze.design()
   } by {
     layout.transposed_maze_is_maze(maze.layout())
     layout.transposing_twice(maze.layout())
   }
 
   if is_wide(garden) {
-    survey.read_code(garden.transposed(), code).transposed()
+    survey.read_code(garden.transposed(), head.gate_count, code).transposed()
   } else {
-    survey.read_code(garden, code)
+    survey.read_code(garden, head.gate_count, code)
   }
+}
+
+fn header_of(maze: Maze) -> Header {
+  Header { garden: maze.garden, gate_count: maze.gate_count() }
 }
 
 fn code_is_too_short() -> never { panic("decode would refuse the code as too short") }
@@ -89,22 +96,22 @@ fn is_wide(garden: Garden) -> Bool { garden.width > garden.height }
 fn min_letters(garden: Garden) -> Int { (garden.width - 1) * (garden.height - 1) / 5 }
 
 spec fn spells(letters: [Letter], maze: Maze) -> Bool {
-  head = header.spelling(maze.garden)
+  head = header.spelling(header_of(maze))
   head.is_prefix_of(letters) and is_code_of(letters[head.size..], maze)
 }
 
 spec fn is_code_of(code: [Letter], maze: Maze) -> Bool {
-  coder.is_code(code, survey.choices_in(upright(maze))) and code.size >= min_letters(maze.garden)
+  coder.is_code(code, survey.all_choices(upright(maze))) and code.size >= min_letters(maze.garden)
 }
 
-spec fn upright(maze: Maze) -> Layout {
-  if is_wide(maze.garden) { maze.layout().transposed() } else { maze.layout() }
+spec fn upright(maze: Maze) -> Design {
+  if is_wide(maze.garden) { maze.design().transposed() } else { maze.design() }
 }
 
 proof fn spelling_is_unique(one: [Letter], other: [Letter], maze: Maze) {
   require spells(one, maze), spells(other, maze)
   claim one == other
 
-  start = header.spelling(maze.garden).size
-  coder.code_is_unique(one[start..], other[start..], survey.choices_in(upright(maze)))
+  start = header.spelling(header_of(maze)).size
+  coder.code_is_unique(one[start..], other[start..], survey.all_choices(upright(maze)))
 }

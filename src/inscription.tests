@@ -1,4 +1,4 @@
-import ./garden { Wall }
+import ./garden { Border, Wall }
 import ./kirchhoff
 import ./nursery
 import ./plan
@@ -9,8 +9,10 @@ fn check(maze: Maze) {
   inscription = encode(maze)
   expect decode(inscription) == maze
 
-  floor = kirchhoff.log_maze_count(maze.garden) / F64(26).ln()
-  letters = F64(inscription.size - header.write(maze.garden).size)
+  ways =
+    kirchhoff.log_ways_to_choose(2 * (maze.garden.width + maze.garden.height), maze.gate_count())
+  floor = (kirchhoff.log_maze_count(maze.garden) + ways) / F64(26).ln()
+  letters = F64(inscription.size - header.write(header_of(maze)).size)
   expect floor - 1e-6 < letters <= floor + 1.0 + 1e-6
 }
 
@@ -20,6 +22,27 @@ test "every small maze comes back, from an inscription of the least length" {
 
 test "so does a grown maze" (width: SmallLength, height: SmallLength, seed: Int) {
   check(nursery.grow(Garden { width, height }, seed))
+}
+
+test "so does a tiny maze with any gates at all" {
+  garden = Garden { width: each(1..=2), height: each(1..=3) }
+  for maze in samples.all_mazes(garden) {
+    for bits in 0..1 << garden.place_count() {
+      check(maze.with_gates(List.filled_by(garden.place_count(), at => (bits >> at) & 1 == 1)))
+    }
+  }
+}
+
+test "so does a grown maze with gates" (width: SmallLength, height: SmallLength, seed: Int) {
+  garden = Garden { width, height }
+  check(nursery.grow(garden, seed).with_gates(samples.random_gates(garden, seed)))
+}
+
+test "two gates add at most five letters to a 30 by 30 maze's 310" {
+  maze = nursery.grow(Garden { width: 30, height: 30 }, 1)
+  expect encode(maze).size == 310
+  expect encode(samples.with_gates_at(maze, [(each(Border.all), 0), (each(Border.all), 29)])).size
+    <= 315
 }
 
 // Long hedges and long corridors give the most lopsided probabilities.
@@ -75,6 +98,24 @@ test "of all the short codes for a 3 by 3 garden, just its 192 mazes' own are ac
   expect accepted.size == 192
 }
 
+test "of all the short inscriptions that start with ABA, just the mazes' own are accepted" {
+  endings = [""] + List.filled_by(26, i => alphabet.spell([u8(i)]))
+  var accepted = Set<Text>()
+  for count in endings {
+    for first in endings {
+      for second in ["", "A", "Z"] {
+        inscription = "ABA{count}{first}{second}"
+        maze = decode(inscription) catch _ { continue }
+        expect encode(maze) == inscription
+        accepted.add(inscription)
+      }
+    }
+  }
+
+  // The 1 by 2 corridor has no gates, and the 2 by 1 has any but none of its six.
+  expect accepted.size == 1 + 63
+}
+
 // Elsewhere a lost or extra letter can go unnoticed, as NOTES.md says.
 test "a 7 by 5 code with a letter lost, added or changed is refused, or spells its own maze" (
   seed: Int,
@@ -112,8 +153,12 @@ test "no garden has so few mazes that its codes would be refused as too short" {
   }
 }
 
+fn spelled_header(garden: Garden, gate_count: Size) -> Text {
+  alphabet.spell(header.write(Header { garden, gate_count }))
+}
+
 test "a vast garden with a short code is refused at once" {
-  vast = alphabet.spell(header.write(Garden { width: 2_000, height: 2_000 }))
+  vast = spelled_header(Garden { width: 2_000, height: 2_000 }, each(0, 2))
   expect decode("{vast}HEDGE") fails :too_short
 }
 
@@ -127,8 +172,12 @@ test "an inscription that's already carved keeps its meaning" {
 
 test "so is a vast corridor with the wrong code" {
   (width, height) = each((1, 4_000_000), (4_000_000, 1))
-  vast = alphabet.spell(header.write(Garden { width, height }))
+  vast = spelled_header(Garden { width, height }, 0)
   expect decode(vast) fails :too_short
   expect decode("{vast}B") fails :miscopied
-  expect decode("{vast}HEDGE") fails :too_long
+
+  // After a width of 1, these letters make a gated header, for 4,000,000 by 8.
+  reason: Illegible = if width == 1 { :too_large } else { :too_long }
+  expect decode("{vast}HEDGE") fails reason
+  expect decode(spelled_header(Garden { width, height }, 8_000_002) + "HEDGE") fails :too_long
 }

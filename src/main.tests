@@ -92,6 +92,13 @@ test "grow opens the named gates, and keeps the seed's inner walls" with scenari
   })
 }
 
+test "a corridor's inscription isn't taken for a gated one" with scenarios {
+  with_tool(() => {
+    expect run_command("decode", input: "ACA\n")
+      == CommandResult { stdout: "+--+\n|  |\n+  +\n|  |\n+  +\n|  |\n+--+\n" }
+  })
+}
+
 test "a wrong list of gates exits with 2, and the name at fault is quoted" with scenarios {
   with_tool(() => {
     for (option, reason) in [
@@ -116,6 +123,7 @@ test "letters that aren't an inscription are refused" with scenarios {
       ("FDPNRJY", "it has too few letters"),
       ("FDPNRJYPA", "it has too many letters"),
       ("AAB", "a letter is wrong"),
+      ("AAAEA", "it has more gates than its outer hedge has room for"),
       ("6x4", "it should have only the letters A to Z"),
       ("ZZZZZZZZZZZZ", too_large),
     ] {
@@ -126,8 +134,8 @@ test "letters that aren't an inscription are refused" with scenarios {
 
 test "a few letters can't ask for a vast garden" with scenarios {
   with_tool(() => {
-    // The first two are 2,001 by 2,000 and 1 by 4,000,001.
-    for letters in ["XWLXWKA", "AWVZUUEA", "AQNNNNNNAA", "AORXQTTPSKA"] {
+    // The first two are 2,001 by 2,000 and 1 by 4,000,001, and the last has gates.
+    for letters in ["XWLXWKA", "AWVZUUEA", "AQNNNNNNAA", "AORXQTTPSKA", "AXWLXWKBA"] {
       expect run_command("decode", input: letters) == refusal("not an inscription: {too_large}")
     }
 

@@ -13,6 +13,23 @@ pub type Maze {
 
 pub spec fn Maze.layout(self) -> Layout { Layout { garden: @garden, openings: @openings } }
 
+// All that there is to a Maze, for claims to use.
+pub spec data Design { layout: Layout, gates: List<Bool> }
+
+pub spec fn Maze.design(self) -> Design { Design { layout: @layout(), gates: @gates } }
+
+pub spec fn Design.is_maze(self) -> Bool {
+  @layout.is_maze() and @gates.size == @layout.garden.place_count()
+}
+
+pub spec fn Design.gate_count(self) -> Int { @gates.count(is_gate => is_gate) }
+
+// The west and east borders change places with the north and south ones.
+pub spec fn Design.transposed(self) -> Design {
+  first_west = min(2 * @layout.garden.width, @gates.size)
+  Design { layout: @layout.transposed(), gates: @gates[first_west..] + @gates[..first_west] }
+}
+
 // Why a layout isn't a maze, with a cell where that shows.
 pub type Flaw = loop_through(x: Int, y: Int) | sealed_off(x: Int, y: Int)
 
@@ -115,14 +132,9 @@ pub fn Maze.runs_south(self, x: Int, y: Int) -> Bool {
   not @is_open(Wall { x, y, side: :west })
 }
 
-// The west and east borders change places with the north and south ones.
-pub spec fn Maze.transposed_gates(self) -> [Bool] {
-  @gates[2 * @garden.width..] + @gates[..2 * @garden.width]
-}
-
 // Swaps rows with columns.
 pub fn Maze.transposed(self) -> Maze {
-  claim result.layout() == @layout().transposed() and result.gates == @transposed_gates()
+  claim result.design() == @design().transposed()
   claim never panics
 
   garden = @garden.transposed()

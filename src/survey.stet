@@ -9,8 +9,14 @@ import ./coder { Chance, Choice, Decoder, Encoder }
 import ./frontier { Frontier }
 import ./garden { Garden, Wall }
 import ./laplacian { InverseLaplacian }
+import ./gate_code
 import ./layout { Layout }
-import ./maze { Maze }
+import ./maze { Design, Maze }
+
+// A code has the gates, and then the walls.
+pub spec fn all_choices(design: Design) -> [Choice] {
+  gate_code.choices_in(design.gates) + choices_in(design.layout)
+}
 
 // The walls that could go either way, with whether each is open and the chance that it had.
 pub spec fn choices_in(decided: Layout) -> [Choice] {
@@ -32,31 +38,29 @@ spec fn chance_after(decided: Layout) -> Chance {
 
 pub fn write_code(maze: Maze) -> List<Letter> {
   require maze.garden.width < blocks.max_slots
-  claim coder.is_code(result, choices_in(maze.layout()))
+  claim coder.is_code(result, all_choices(maze.design()))
   claim never panics except [precision_is_lost]
 
-  var survey = Survey.new(maze.garden, :writing(maze, Encoder.new()))
+  var survey = Survey.new(maze.garden, :writing(maze, gate_code.write(maze.gates)))
   survey.walk(maze.garden)
   :writing(_, encoder) = take survey.guide else never
   encoder.finish()
 }
 
-// Fails unless the letters are the code of one of the garden's mazes.
-pub fn read_code(garden: Garden, code: [Letter]) -> Maze {
-  require garden.width < blocks.max_slots
+// Fails unless the letters are the code of one of the garden's mazes with this many gates.
+pub fn read_code(garden: Garden, gate_count: Size, code: [Letter]) -> Maze {
+  require garden.width < blocks.max_slots, gate_count <= garden.place_count()
   claim never panics except [precision_is_lost]
-  claim if succeeds {
-    result.garden == garden and coder.is_code(code, choices_in(result.layout()))
+  claim if succeeds { is_code_of(code, garden, gate_count, result.design()) }
+
+  claim every whole: Design {
+    if is_code_of(code, garden, gate_count, whole) { succeeds and result.design() == whole }
   }
 
-  claim every whole: Layout {
-    if whole.is_maze() and whole.garden == garden and coder.is_code(code, choices_in(whole)) {
-      succeeds and result.layout() == whole
-    }
-  }
+  var decoder = Decoder.new(code)
+  gates = gate_code.read(edit decoder, garden.place_count(), gate_count)
 
-  // A corridor has no choices to read, however long it is, so its code can be judged at once.
-  decoder = Decoder.new(code)
+  // A corridor has no walls to read, however long it is, so its code can be judged at once.
   if garden.width == 1 {
     prove every whole: Layout {
       if whole.garden == garden { choices_in(whole).is_empty() }
@@ -82,7 +86,14 @@ pub fn read_code(garden: Garden, code: [Letter]) -> Maze {
   }
 
   spent.finish()
-  maze
+  maze.with_gates(gates)
+}
+
+pub spec fn is_code_of(code: [Letter], garden: Garden, gate_count: Int, design: Design) -> Bool {
+  design.is_maze()
+    and design.layout.garden == garden
+    and design.gate_count() == gate_count
+    and coder.is_code(code, all_choices(design))
 }
 
 // Where a walk's answers come from.

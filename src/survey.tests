@@ -33,5 +33,5 @@ test "any letters lead to a maze" (width: SmallLength, height: SmallLength, code
   var survey = Survey.new(garden, :reading(Decoder.new(code)))
   survey.walk(garden)
   maze = survey.frontier.finish()
-  expect read_code(garden, write_code(maze)) == maze
+  expect read_code(garden, 0, write_code(maze)) == maze
 }
