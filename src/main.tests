@@ -46,8 +46,16 @@ test "a plan that isn't a maze is refused" with scenarios {
       == refusal("not a maze: there's a loop through cell 2 of row 2")
     expect run_command(command, input: sealed)
       == refusal("not a maze: cell 2 of row 1 is sealed off from the first cell")
-    expect run_command(command, input: "+  +\n|  |\n+--+\n")
-      == refusal("not a plan: line 1, column 2: the outer hedge has a gap")
+
+    // No route goes through the outside, and half a gap is no gate.
+    expect run_command(
+      command,
+      input: "+  +--+--+\n|        |\n+  +--+--+\n|     |  |\n+--+--+  +\n",
+    ) == refusal("not a maze: cell 3 of row 2 is sealed off from the first cell")
+    expect run_command(command, input: "+--+--+\n      |\n+  +  +\n|\n+--+--+\n")
+      == refusal("not a maze: there's a loop through cell 2 of row 2")
+    expect run_command(command, input: "+  +--+\n|     |\n+--+ -+\n")
+      == refusal("not a plan: line 3, column 5: expected a grid of +, -- and |")
   })
 }
 
@@ -89,6 +97,50 @@ test "grow opens the named gates, and keeps the seed's inner walls" with scenari
   with_tool(() => {
     expect run_command("grow 6 4 --seed 1") == CommandResult { stdout: sample }
     expect run_command("grow 6 4 --seed 1 --gates e4,N1") == CommandResult { stdout: gated_sample }
+  })
+}
+
+test "a gated plan becomes an inscription, and comes back" with scenarios {
+  with_tool(() => {
+    expect run_command("encode", input: gated_sample) == CommandResult { stdout: "AFDBPKPVNYSW\n" }
+    expect run_command("decode", input: "AFDBPKPVNYSW\n") == CommandResult { stdout: gated_sample }
+  })
+}
+
+test "draw shows gates as gaps" with scenarios {
+  with_tool(() => {
+    write_file(
+      "plan.txt",
+      """
+        +--+  +--+--+--+--+
+        |  |  |  |     |  |
+        +  +  +  +  +--+  +
+        |              |
+        +--+--+  +--+  +  +
+                    |     |
+        +  +--+  +--+--+  +
+        |  |        |     |
+        +--+--+--+--+--+  +
+
+        """,
+    )
+    expect run_command("draw plan.txt") == CommandResult {
+      stdout: """
+        ╭───╮   ╭───┬───────┬───╮
+        │   │   │   │       │   │
+        │   ╵   ╵   ╵   ╶───┤   ╵
+        │                   │
+        ╰───────╴   ╶───╮   ╵   ╷
+                        │       │
+        ╷   ╭───╴   ╶───┼───╴   │
+        │   │           │       │
+        ╰───┴───────────┴───╴   ╵
+
+        """,
+    }
+
+    expect run_command("draw", input: unbroken("{mark}+_ +--+\r\n\r\n+--+--+\r\n\r\n"))
+      == CommandResult { stdout: "·   ╶───╴\n\n╶───────╴\n" }
   })
 }
 
@@ -217,6 +269,7 @@ test "a leading mark and no-break spaces never change an answer or a refusal" (
     for (command, whole) in [
       ("draw", plan_text),
       ("encode", plan_text),
+      ("encode", gated_sample.replace("\n", " \n")),
       ("decode", " FDPN RJYP "),
     ] {
       var text = copy whole.bytes

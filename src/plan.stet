@@ -15,12 +15,7 @@ const cell_columns = 3
 const cell_lines = 2
 
 // Lines and columns count from 1.
-pub type Misdrawn =
-  | bad_shape
-  | too_large
-  | uneven(line: Int)
-  | unexpected(line: Int, column: Int)
-  | outer_gap(line: Int, column: Int)
+pub type Misdrawn = bad_shape | too_large | uneven(line: Int) | unexpected(line: Int, column: Int)
 
 pub Misdrawn is Shown {
   fn text(self) -> LogLine {
@@ -29,7 +24,6 @@ pub Misdrawn is Shown {
       :too_large => garden.size_rule
       :uneven(line) => "line {line} isn't the same length as line 1"
       :unexpected(line, column) => "line {line}, column {column}: expected a grid of +, -- and |"
-      :outer_gap(line, column) => "line {line}, column {column}: the outer hedge has a gap"
     }
   }
 }
@@ -71,19 +65,38 @@ pub fn read(plan: [u8]) -> Maze {
   garden = measure(grid.cut('\n').0.trim_end(), grid.split('\n').count())
   lines = grid.split('\n').map(line => line.trim_end())
   columns = garden.width * cell_columns + 1
-  for row, line in lines {
-    invariant every earlier in 0..row { lines[earlier].size == columns }
+  for row, line in lines { check_line(line, row, columns) }
 
-    check_line(line, row, columns, is_outer: row == 0 or row == lines.size - 1)
+  // The walls are judged before the gates are looked at, so that no gate can change the verdict.
+  maze = Maze.build(garden, wall => has_gap(lines, wall))
+  maze.with_gates(find_gates(lines, garden))
+}
+
+fn find_gates(lines: [[u8]], garden: Garden) -> List<Bool> {
+  require lines.size == garden.height * cell_lines + 1
+  claim result.size == garden.place_count()
+
+  var gates = List.filled(garden.place_count(), false)
+  for x in 0..garden.width {
+    gates[garden.place(:north, x)] = has_gap(lines, Wall { x, y: 0, side: :north })
+    gates[garden.place(:south, x)] = has_gap(lines, Wall { x, y: garden.height, side: :north })
   }
 
-  Maze.build(garden, wall => {
-    (row, column) = (wall.y * cell_lines, wall.x * cell_columns)
-    match wall.side {
-      :north => lines[row][column + 1] == ' '
-      :west => lines[row + 1][column] == ' '
-    }
-  })
+  for y in 0..garden.height {
+    gates[garden.place(:west, y)] = has_gap(lines, Wall { x: 0, y, side: :west })
+    gates[garden.place(:east, y)] = has_gap(lines, Wall { x: garden.width, y, side: :west })
+  }
+
+  gates
+}
+
+// The south and east hedges count as the north and west sides of cells just past the garden.
+fn has_gap(lines: [[u8]], wall: Wall) -> Bool {
+  (row, column) = (wall.y * cell_lines, wall.x * cell_columns)
+  match wall.side {
+    :north => byte_at(lines[row], column + 1) == ' '
+    :west => byte_at(lines[row + 1], column) == ' '
+  }
 }
 
 fn measure(first_line: [u8], line_count: Size) -> Garden {
@@ -105,28 +118,24 @@ fn cells_in(span: Size, step: Size) -> Size {
   span / step
 }
 
-// Fails at the first wrong column. A short line is read as if it still had its trailing blanks,
-// since one of those may be a gap in the east hedge.
-fn check_line(line: [u8], row: Size, columns: Size, is_outer: Bool) {
+// Fails at the first wrong column. A short line is read as if it still had its trailing blanks, so
+// a line of cells has an east gate, and a line of posts lacks a post.
+fn check_line(line: [u8], row: Size, columns: Size) {
   require columns % cell_columns == 1
-  claim if succeeds { line.size == columns }
 
   has_posts = row % cell_lines == 0
   for at in 0..columns by cell_columns {
-    is_last = at == columns - 1
     mark = byte_at(line, at)
     fits = if has_posts { mark == '+' } else { mark is '|' | ' ' }
     if not fits { fail Misdrawn.unexpected(row + 1, at + 1) }
-    if mark == ' ' and (at == 0 or is_last) { fail Misdrawn.outer_gap(row + 1, at + 1) }
-    if is_last { break }
+    if at == columns - 1 { break }
 
     between = [byte_at(line, at + 1), byte_at(line, at + 2)]
     if has_posts and between == ['-', '-'] { continue }
     if between != [' ', ' '] { fail Misdrawn.unexpected(row + 1, at + 2) }
-    if is_outer { fail Misdrawn.outer_gap(row + 1, at + 2) }
   }
 
-  if line.size != columns { fail Misdrawn.uneven(row + 1) }
+  if line.size > columns { fail Misdrawn.uneven(row + 1) }
 }
 
 fn byte_at(line: [u8], column: Size) -> u8 { line.get(column) else ' ' }
