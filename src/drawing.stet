@@ -23,8 +23,7 @@ pub fn draw(maze: Maze) -> Text {
       picture.add(if maze.runs_south(x, y) { "│   " } else { "    " })
     }
 
-    if maze.runs_south(maze.garden.width, y) { picture.add("│") }
-    plan.end_line(edit picture)
+    if maze.has_gate(:east, y) { plan.end_at_gate(edit picture) } else { picture.add("│\n") }
   }
 
   picture

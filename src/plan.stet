@@ -43,15 +43,14 @@ pub fn write(maze: Maze) -> Text {
       plan.add(if maze.runs_south(x, y) { "|  " } else { "   " })
     }
 
-    if maze.runs_south(maze.garden.width, y) { plan.push('|') }
-    end_line(edit plan)
+    if maze.has_gate(:east, y) { end_at_gate(edit plan) } else { plan.add("|\n") }
   }
 
   plan
 }
 
 // Ends a line without the blanks that an east gate leaves.
-pub fn end_line(edit text: Text) {
+pub fn end_at_gate(edit text: Text) {
   while text.bytes.last() == ' ' { _ = text.pop() }
   text.push('\n')
 }
@@ -64,39 +63,19 @@ pub fn read(plan: [u8]) -> Maze {
   grid = plan.trim_end()
   garden = measure(grid.cut('\n').0.trim_end(), grid.split('\n').count())
   lines = grid.split('\n').map(line => line.trim_end())
-  columns = garden.width * cell_columns + 1
-  for row, line in lines { check_line(line, row, columns) }
-
-  // The walls are judged before the gates are looked at, so that no gate can change the verdict.
-  maze = Maze.build(garden, wall => has_gap(lines, wall))
-  maze.with_gates(find_gates(lines, garden))
-}
-
-fn find_gates(lines: [[u8]], garden: Garden) -> List<Bool> {
-  require lines.size == garden.height * cell_lines + 1
-  claim result.size == garden.place_count()
-
   var gates = List.filled(garden.place_count(), false)
-  for x in 0..garden.width {
-    gates[garden.place(:north, x)] = has_gap(lines, Wall { x, y: 0, side: :north })
-    gates[garden.place(:south, x)] = has_gap(lines, Wall { x, y: garden.height, side: :north })
-  }
+  for row, line in lines { scan_line(line, row, garden, edit gates) }
 
-  for y in 0..garden.height {
-    gates[garden.place(:west, y)] = has_gap(lines, Wall { x: 0, y, side: :west })
-    gates[garden.place(:east, y)] = has_gap(lines, Wall { x: garden.width, y, side: :west })
-  }
+  // The walls are judged without the gates, so no gate can change the verdict.
+  maze = Maze.build(garden, wall => {
+    (row, column) = (wall.y * cell_lines, wall.x * cell_columns)
+    match wall.side {
+      :north => byte_at(lines[row], column + 1) == ' '
+      :west => byte_at(lines[row + 1], column) == ' '
+    }
+  })
 
-  gates
-}
-
-// The south and east hedges count as the north and west sides of cells just past the garden.
-fn has_gap(lines: [[u8]], wall: Wall) -> Bool {
-  (row, column) = (wall.y * cell_lines, wall.x * cell_columns)
-  match wall.side {
-    :north => byte_at(lines[row], column + 1) == ' '
-    :west => byte_at(lines[row + 1], column) == ' '
-  }
+  maze.with_gates(gates)
 }
 
 fn measure(first_line: [u8], line_count: Size) -> Garden {
@@ -118,21 +97,31 @@ fn cells_in(span: Size, step: Size) -> Size {
   span / step
 }
 
-// Fails at the first wrong column. A short line is read as if it still had its trailing blanks, so
-// a line of cells has an east gate, and a line of posts lacks a post.
-fn check_line(line: [u8], row: Size, columns: Size) {
-  require columns % cell_columns == 1
+// Marks the line's gates, and fails at its first wrong column. A short line is read as if it still
+// had its trailing blanks, so a line of cells has an east gate, and a line of posts lacks a post.
+fn scan_line(line: [u8], row: Size, garden: Garden, edit gates: [Bool]) {
+  require row <= garden.height * cell_lines, gates.size == garden.place_count()
 
+  columns = garden.width * cell_columns + 1
+  is_outer = row == 0 or row == garden.height * cell_lines
   has_posts = row % cell_lines == 0
   for at in 0..columns by cell_columns {
+    is_last = at == columns - 1
     mark = byte_at(line, at)
     fits = if has_posts { mark == '+' } else { mark is '|' | ' ' }
     if not fits { fail Misdrawn.unexpected(row + 1, at + 1) }
-    if at == columns - 1 { break }
+    if mark == ' ' and (at == 0 or is_last) {
+      gates[garden.place(if is_last { :east } else { :west }, row / cell_lines)] = true
+    }
+
+    if is_last { break }
 
     between = [byte_at(line, at + 1), byte_at(line, at + 2)]
     if has_posts and between == ['-', '-'] { continue }
     if between != [' ', ' '] { fail Misdrawn.unexpected(row + 1, at + 2) }
+    if is_outer {
+      gates[garden.place(if row == 0 { :north } else { :south }, at / cell_columns)] = true
+    }
   }
 
   if line.size > columns { fail Misdrawn.uneven(row + 1) }
