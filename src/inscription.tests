@@ -1,4 +1,5 @@
 import ./garden { Border, Wall }
+import ./gate_names
 import ./kirchhoff
 import ./nursery
 import ./plan
@@ -168,6 +169,22 @@ const carved_inscription: [u8] = embed "../test/carved/thirty.inscription"
 // If this fails, the format has changed under existing gateposts. Mend the code, and not the files.
 test "an inscription that's already carved keeps its meaning" {
   expect decode(carved_inscription) == plan.read(carved_plan)
+}
+
+// The same goes for these. Each is given with the inscription of its walls alone.
+test "so does one with gates" {
+  (inscription, walls, names) = each(
+    ("AAADA", "AAA", "N1,E1,S1,W1"),
+    ("AACAE", "ACA", "S1"),
+    ("ACABAA", "CAA", "W1,E1"),
+    ("AFDBPKPVNYSW", "FDPNRJYP", "N1,E4"),
+    ("ADFDDUFVPERLX", "DFZSLBTH", "N1,S4,W2,E6"),
+    ("AEECIUHOTAKPW", "EEZRTXUKD", "N3,S3,W1"),
+    ("ANABNAMOOGPVUEVPCP", "NABQGVCZM", "N1,N2,N3,N4,N5,N6,N7,N8,S2,S4,S6,S14,W2,E1"),
+  )
+  ungated = decode(walls)
+  maze = ungated.with_gates(gate_names.read(ungated.garden, names))
+  expect decode(inscription) == maze and encode(maze) == inscription
 }
 
 test "so is a vast corridor with the wrong code" {
