@@ -3,6 +3,9 @@
 // Each place in turn is a gate with a chance of the gates that are left, out of the places that are
 // left. Those chances multiply to one over the number of ways to choose the gates, wherever they
 // are. Once no gates are left, or only gates, the rest is known and costs nothing.
+part proofs/gate_code
+
+import ./alphabet { Letter }
 import ./coder { Choice, Decoder, Encoder }
 import ./garden { max_places }
 
@@ -13,17 +16,6 @@ pub spec fn choices_in(gates: [Bool]) -> [Choice] {
   first_choices(gates, gates.size, count_of(gates))
 }
 
-spec fn first_choices(decided: [Bool], places: Int, count: Int) -> [Choice] {
-  claim result.size <= decided.size
-
-  is_gate = decided.last() else return []
-  before = decided[..decided.size - 1]
-  (left, ahead) = (count - count_of(before), places - before.size)
-  earlier = first_choices(before, places, count)
-  if not (0 < left < ahead <= max_places) { return earlier }
-  earlier + [Choice { is_yes: is_gate, chance: coder.share_of(left, ahead) }]
-}
-
 // Starts a code with its gates.
 pub fn write(gates: [Bool]) -> Encoder {
   require gates.size <= max_places
@@ -32,8 +24,16 @@ pub fn write(gates: [Bool]) -> Encoder {
 
   var encoder = Encoder.new(), left = gates.count(is_gate => is_gate)
   for place, is_gate in gates {
+    invariant left == count_of(gates[place..])
+    invariant encoder.choices == first_choices(gates[..place], gates.size, count_of(gates))
+
+    proof counts_add_up(gates, place)
     ahead = gates.size - place
-    if left == 0 or left == ahead { break }
+    if left == 0 or left == ahead {
+      proof rest_is_free(gates, place, gates.size)
+      break
+    }
+
     encoder.put(is_gate, coder.share_of(left, ahead))
     left -= Int(is_gate)
   }
@@ -49,16 +49,24 @@ pub fn read(edit decoder: Decoder, places: Size, count: Size) -> List<Bool> {
   // Any letters lead to the right number of gates.
   claim result.size == places and count_of(result) == count
   claim decoder.choices == choices_in(result) and decoder.letters == old decoder.letters
+  claim terminates
   claim never panics
 
   var gates = List<Bool>(), left = count
   gates.reserve(places)
   while 0 < left < places - gates.size {
+    invariant left == count - count_of(gates) and left <= places - gates.size
+    invariant decoder.choices == first_choices(gates, places, count)
+    invariant decoder.letters == old decoder.letters
+
     is_gate = decoder.get(coder.share_of(left, places - gates.size))
     gates.push(is_gate)
     left -= Int(is_gate)
   }
 
+  spec coded = gates.size
   gates.grow_to(places, left > 0)
+  proof counts_add_up(gates, coded)
+  proof rest_is_free(gates, coded, places)
   gates
 }

@@ -48,13 +48,17 @@ pub fn decode(inscription: [u8]) -> Maze {
   garden = head.garden
   prove every maze: Maze {
     spells(letters, maze) == (header_of(maze) == head and is_code_of(code, maze))
+  } by {
+    header_is_clear(letters, maze)
   }
 
   // A few stray letters mustn't start the work of a vast garden.
   if code.size < min_letters(garden) { fail Illegible.too_short }
 
   prove every maze: Maze {
-    upright(maze).is_maze() and maze.design().transposed().transposed() == maze.design()
+    upright(maze).is_maze()
+      and maze.design().transposed().transposed() == maze.design()
+      and upright(maze).gate_count() == maze.gate_count()
   } by {
     layout.transposed_maze_is_maze(maze.layout())
     layout.transposing_twice(maze.layout())
@@ -114,4 +118,14 @@ proof fn spelling_is_unique(one: [Letter], other: [Letter], maze: Maze) {
 
   start = header.spelling(header_of(maze)).size
   coder.code_is_unique(one[start..], other[start..], survey.all_choices(upright(maze)))
+}
+
+// No maze's letters can be mistaken for the start of a gated header.
+proof fn header_is_clear(letters: [Letter], maze: Maze) {
+  claim if spells(letters, maze) { header.starts(header_of(maze), letters) }
+
+  if spells(letters, maze) and maze.garden.width == 1 and maze.gate_count() == 0 {
+    start = header.spelling(header_of(maze)).size
+    survey.plain_corridor_has_one_letter(letters[start..], upright(maze))
+  }
 }

@@ -63,6 +63,7 @@ pub fn read(plan: [u8]) -> Maze {
   grid = plan.trim_end()
   garden = measure(grid.cut('\n').0.trim_end(), grid.split('\n').count())
   lines = grid.split('\n').map(line => line.trim_end())
+  prove lines.size == garden.height * cell_lines + 1
   var gates = List.filled(garden.place_count(), false)
   for row, line in lines { scan_line(line, row, garden, edit gates) }
 

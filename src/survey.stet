@@ -7,7 +7,7 @@ import ./blends { Blends, Segment }
 import ./blocks
 import ./coder { Chance, Choice, Decoder, Encoder }
 import ./frontier { Frontier }
-import ./garden { Garden, Wall }
+import ./garden { Garden, Wall, max_places }
 import ./laplacian { InverseLaplacian }
 import ./gate_code
 import ./layout { Layout }
@@ -62,10 +62,11 @@ pub fn read_code(garden: Garden, gate_count: Size, code: [Letter]) -> Maze {
 
   // A corridor has no walls to read, however long it is, so its code can be judged at once.
   if garden.width == 1 {
-    prove every whole: Layout {
-      if whole.garden == garden { choices_in(whole).is_empty() }
+    prove every whole: Design {
+      if is_code_of(code, garden, gate_count, whole) { all_choices(whole) == decoder.choices }
     } by {
-      corridor_has_no_choices(whole)
+      code_leads_to_gates(code, gates, whole)
+      corridor_has_no_choices(whole.layout)
     }
 
     decoder.finish()
@@ -73,14 +74,12 @@ pub fn read_code(garden: Garden, gate_count: Size, code: [Letter]) -> Maze {
 
   var survey = Survey.new(garden, :reading(decoder))
   survey.walk(garden)
-  spec walked = survey.frontier.layout()
-  prove survey.guide.source() == :code(code) and survey.guide.choices() == choices_in(walked)
+  spec walked = Design { layout: survey.frontier.layout(), gates }
+  prove survey.guide.source() == :code(code) and survey.guide.choices() == all_choices(walked)
   :reading(spent) = take survey.guide else never
   maze = (take survey.frontier).finish()
-  prove every whole: Layout {
-    if whole.is_maze() and whole.garden == garden and coder.is_code(code, choices_in(whole)) {
-      walked == whole
-    }
+  prove every whole: Design {
+    if is_code_of(code, garden, gate_count, whole) { walked == whole }
   } by {
     code_leads_to_one_maze(code, walked, whole)
   }
@@ -100,7 +99,7 @@ pub spec fn is_code_of(code: [Letter], garden: Garden, gate_count: Int, design: 
 type Guide = writing(read Maze, Encoder) | reading(Decoder)
 
 fn Guide.is_open(edit self, wall: Wall, chance: Chance) -> Bool {
-  proved require @choices().size < 2 * garden.max_cells
+  proved require @choices().size < max_places + 2 * garden.max_cells
   proved require if @source() is :plan(whole) { whole.garden.has(wall) }
   claim never panics
   claim @choices() == (old self).choices() + [Choice { is_yes: result, chance }]
@@ -117,20 +116,33 @@ fn Guide.is_open(edit self, wall: Wall, chance: Chance) -> Bool {
   }
 }
 
-type Survey { frontier: Frontier, inverse: InverseLaplacian, guide: Guide }
+type Survey {
+  frontier: Frontier,
+  inverse: InverseLaplacian,
+  guide: Guide,
+  gate_choices: ProofOnly<List<Choice>>,  // What the guide had coded before the walk began.
+}
   claim @inverse.is_replayed(@frontier.layout())
   claim @inverse.garden == @frontier.layout().garden
-  claim @guide.choices() == choices_in(@frontier.layout())
+  claim @guide.choices() == @gate_choices + choices_in(@frontier.layout())
+  claim @gate_choices.size <= max_places
   claim if @guide.source() is :plan(whole) { whole.extends(@frontier.layout()) }
 
 fn Survey.new(garden: Garden, take guide: Guide) -> Survey {
   require garden.width < blocks.max_slots
   claim never panics
-  proved require guide.choices().is_empty()
+  proved require guide.choices().size <= max_places
   proved require if guide.source() is :plan(whole) { whole.garden == garden }
   claim result.frontier.layout() == Layout.start(garden) and result.guide.source() == guide.source()
+  claim result.gate_choices == guide.choices()
 
-  Survey { frontier: Frontier.new(garden), inverse: InverseLaplacian.new(garden), guide }
+  gate_choices: ProofOnly<List<Choice>> = proof_only(guide.choices())
+  Survey {
+    frontier: Frontier.new(garden),
+    inverse: InverseLaplacian.new(garden),
+    guide,
+    gate_choices,
+  }
 }
 
 fn Survey.walk(edit self, garden: Garden) {
