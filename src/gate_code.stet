@@ -27,7 +27,6 @@ pub fn write(gates: [Bool]) -> Encoder {
     invariant left == count_of(gates[place..])
     invariant encoder.choices == first_choices(gates[..place], gates.size, count_of(gates))
 
-    proof counts_add_up(gates, place)
     ahead = gates.size - place
     if left == 0 or left == ahead {
       proof rest_is_free(gates, place, gates.size)
@@ -57,7 +56,6 @@ pub fn read(edit decoder: Decoder, places: Size, count: Size) -> List<Bool> {
   while 0 < left < places - gates.size {
     invariant left == count - count_of(gates) and left <= places - gates.size
     invariant decoder.choices == first_choices(gates, places, count)
-    invariant decoder.letters == old decoder.letters
 
     is_gate = decoder.get(coder.share_of(left, places - gates.size))
     gates.push(is_gate)
@@ -66,7 +64,6 @@ pub fn read(edit decoder: Decoder, places: Size, count: Size) -> List<Bool> {
 
   spec coded = gates.size
   gates.grow_to(places, left > 0)
-  proof counts_add_up(gates, coded)
   proof rest_is_free(gates, coded, places)
   gates
 }

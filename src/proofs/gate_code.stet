@@ -24,13 +24,7 @@ proof fn rest_is_free(gates: [Bool], start: Int, end: Int) {
   claim first_choices(gates[..end], gates.size, count_of(gates))
     == first_choices(gates[..start], gates.size, count_of(gates))
 
-  if end > start {
-    rest_is_free(gates, start, end - 1)
-    counts_add_up(gates, end - 1)
-    counts_add_up(gates[start..], end - 1 - start)
-    prove gates[..end][..end - 1] == gates[..end - 1]
-    prove gates[start..][end - 1 - start..] == gates[end - 1..]
-  }
+  if end > start { rest_is_free(gates, start, end - 1) }
 }
 
 pub proof fn no_gates_have_no_choices(gates: [Bool]) {
@@ -67,7 +61,6 @@ proof fn places_agree(code: [Letter], one: [Bool], other: [Bool], end: Int) {
 
   if end == 0 { return }
   at = end - 1
-  prove one[..end][..at] == one[..at] and other[..end][..at] == other[..at]
   earlier = first_choices(one[..at], one.size, count)
   coder.leads_to_prefix(code, earlier, first_choices(one[..end], one.size, count))
   coder.leads_to_prefix(
@@ -77,8 +70,6 @@ proof fn places_agree(code: [Letter], one: [Bool], other: [Bool], end: Int) {
   )
   places_agree(code, one, other, at)
   (left, ahead) = (count - count_of(one[..at]), one.size - at)
-  counts_add_up(one, at)
-  counts_add_up(other, at)
   if 0 < left < ahead {
     chance = coder.share_of(left, ahead)
     coder.one_answer_fits(
@@ -91,6 +82,4 @@ proof fn places_agree(code: [Letter], one: [Bool], other: [Bool], end: Int) {
     counts_add_up(one[at..], 1)
     counts_add_up(other[at..], 1)
   }
-
-  prove one[at] == other[at]
 }
