@@ -28,6 +28,36 @@ of 4.
     │   │           │       │
     ╰───┴───────────┴───────╯
 
+A maze may have gates in its outer hedge, any number from none to all. `--gates` names each by its
+side, N, E, S or W, and its cell's number along that side, counting from 1 at the west or the north.
+
+    $ tmp/gatepost grow 6 4 --seed 1 --gates N1,E4 | tee tmp/plan
+    +  +--+--+--+--+--+
+    |  |  |  |     |  |
+    +  +  +  +  +--+  +
+    |              |  |
+    +--+--+  +--+  +  +
+    |           |     |
+    +  +--+  +--+--+  +
+    |  |        |
+    +--+--+--+--+--+--+
+    $ tmp/gatepost encode tmp/plan
+    AFDBPKPVNYSW
+    $ echo AFDBPKPVNYSW | tmp/gatepost decode | tmp/gatepost draw
+    ╷   ╭───┬───┬───────┬───╮
+    │   │   │   │       │   │
+    │   ╵   ╵   ╵   ╶───┤   │
+    │                   │   │
+    ├───────╴   ╶───╮   ╵   │
+    │               │       │
+    │   ╭───╴   ╶───┼───╴   ╵
+    │   │           │
+    ╰───┴───────────┴───────╴
+
+No route goes through the outside, so two gates make no loop, and a gate doesn't save a sealed-off
+cell. In a picture, a post that no hedge touches is a `·`. Two gates take a 30 by 30 maze from 310
+letters to 315.
+
 `encode`, `decode` and `draw` read a file, or standard input if there's none. A plan is drawn as
 `grow` prints it. The exit code is 1 if a plan or an inscription is refused, as for a loop or a
 sealed-off cell, and 2 for a wrong command line or a failure to read or write.
@@ -49,6 +79,18 @@ letters A to Z (src/coder.stet). Both directions take the same walk over the wal
 north and then west (src/survey.stet). A wall that's forced, because the other answer would make a
 loop or seal cells off, is found exactly and costs nothing. Any other is coded with its probability
 from the inverse Laplacian, worked out in 64-bit floats and rounded to 32 bits, but never to 0 or 1.
+
+A number in the header is in bijective base 13: its last digit is A to M for 1 to 13, and any before
+that are N to Z. With gates, the header is an A, the width, the height and the number of gates. So
+AFDBPKPVNYSW is A, then F for 6, D for 4 and B for 2 gates, and then the code. A garden one cell wide
+starts with A too, but without gates it has just one letter after its height, and a gated header
+always has more there.
+
+The code says where the gates are before it comes to the walls (src/gate_code.stet). It takes the
+places along the north, south, west and east sides in turn, each from the west or the north. A garden
+that's wider than it's tall is turned first, so its order is west, east, north and south. Each place
+is a gate with a chance of the gates that are left out of the places that are left, rounded to 32
+bits, so that all choices of as many gates cost the same.
 
 Only a window of the inverse is kept, about one row of cells wide (src/laplacian.stet), and a garden
 is turned so that its rows are the shorter way. With `s` as the shorter side, each cell takes about
@@ -79,23 +121,26 @@ A 300 by 300 garden takes 2.5 s on one core (`STET_CORES=1`), and 2.1 s on four 
 - No garden of more than 4,000,000 cells is ever made, by any command, and the one check of a size
   refuses no other (src/garden.stet). Measuring a plan, and reading `grow`'s numbers, are only
   tested.
-- Whatever `encode` writes for a maze, `decode` never refuses it, and gives back the very same maze.
-  Apart from case and white space, it accepts no other letters for that maze. This starts from the
-  tidied text (see below), goes through the real `decode`, and holds whatever the probabilities come
-  to, as long as both directions run the same program (src/inscription.stet). It says nothing of a
-  run that stops at a check below.
+- Whatever `encode` writes for a maze, `decode` never refuses it, and gives back the very same walls and
+  gates. Apart from case and white space, it accepts no other letters for that maze. This starts
+  from the tidied text (see below), goes through the real `decode`, and holds whatever the
+  probabilities come to, as long as both directions run the same program (src/inscription.stet). It
+  says nothing of a run that stops at a check below.
 - The header and the arithmetic coder each read back what was written (src/header.stet,
-  src/coder.stet).
+  src/coder.stet). A garden one cell wide with no gates is never taken for a gated one.
 - No letters can hang `decode` or crash it, and no maze can crash `encode`, except at the checks
   below or by running out of memory. That covers every index and sum in the tuned code, and that each
   snapshot is made before it's needed (src/schedule.stet).
 - No text can crash the reading of a plan, and no maze can crash the writing of one (src/plan.stet).
+  No list of names can crash the reading of `--gates` (src/gate_names.stet).
 - A byte-order mark before a text that has none, or a no-break space in place of any space, leaves
   the tidied text just the same (src/pasted.stet). That each command reads only the tidied text is
   only tested.
 - A set of walls is accepted just if there's exactly one route between any two cells. Every maze
   that's read, grown, turned or decoded has that property (src/maze.stet, and src/layout.stet for
   the definition). Finding the walls in a plan's text is only tested.
+- A maze can be given any gates, and they change none of its walls (src/maze.stet). That gates in a
+  plan's text never change whether it's accepted is only tested.
 - Rounding never rules out a possible wall. A wall goes uncoded only if no maze has the other
   answer, and any answers about the coded walls make a maze (src/frontier.stet). Whatever chance a
   coded wall is given, the coder leaves room for both answers, in proportion to that chance to within
@@ -116,9 +161,12 @@ the program before it printed anything, and no input is known that fails one:
 - That the code has as many letters as the number of mazes has digits in base 26: for every maze up
   to 3 by 3, and for random and formal ones beyond that. Where that number is very near a power of
   26, as at 28 by 5,114, rounding makes some codes a letter longer or shorter.
+- That the same holds with gates, of the number of mazes times the ways to choose the gates: for
+  every choice up to 2 by 3, for random ones, and for up to 8,000,000 gates (test/gates.sh).
 - That another machine or a later version rounds in the same way. The tuned probabilities match a
   plain version's to the last bit, however the work is cut up, and on real threads up to 500 cells
-  wide (test/last-bit.sh). Eight inscriptions, from 30 by 30 to 16 by 250,000, never change.
+  wide (test/last-bit.sh). Eight inscriptions, from 30 by 30 to 16 by 250,000, never change, and
+  nor do thirteen with gates.
 - That `grow` always finds a maze, and makes each 3 by 3 maze equally often.
 - That plans are read, written and drawn rightly, that a refusal names the right place, and the
-  command line.
+  command line, including which gate a name means.
