@@ -82,15 +82,15 @@ from the inverse Laplacian, worked out in 64-bit floats and rounded to 32 bits, 
 
 A number in the header is in bijective base 13: its last digit is A to M for 1 to 13, and any before
 that are N to Z. With gates, the header is an A, the width, the height and the number of gates. So
-AFDBPKPVNYSW is A, then F for 6, D for 4 and B for 2 gates, and then the code. A garden one cell wide
-starts with A too, but without gates it has just one letter after its height, and a gated header
-always has more there.
+AFDBPKPVNYSW is A, then F for 6, D for 4 and B for 2 gates, and then the code. A garden one cell
+wide starts with A too, but without gates it has just one letter after its height, and a gated
+header always has more there.
 
 The code says where the gates are before it comes to the walls (src/gate_code.stet). It takes the
-places along the north, south, west and east sides in turn, each from the west or the north. A garden
-that's wider than it's tall is turned first, so its order is west, east, north and south. Each place
-is a gate with a chance of the gates that are left out of the places that are left, rounded to 32
-bits, so that all choices of as many gates cost the same.
+places along the north, south, west and east sides in turn, each from the west or the north. A
+garden that's wider than it's tall is turned first, so its order is west, east, north and south.
+Each place is a gate with a chance of the gates that are left out of the places that are left,
+rounded to 32 bits, so that all choices of as many gates cost the same.
 
 Only a window of the inverse is kept, about one row of cells wide (src/laplacian.stet), and a garden
 is turned so that its rows are the shorter way. With `s` as the shorter side, each cell takes about
@@ -121,8 +121,8 @@ A 300 by 300 garden takes 2.5 s on one core (`STET_CORES=1`), and 2.1 s on four 
 - No garden of more than 4,000,000 cells is ever made, by any command, and the one check of a size
   refuses no other (src/garden.stet). Measuring a plan, and reading `grow`'s numbers, are only
   tested.
-- Whatever `encode` writes for a maze, `decode` never refuses it, and gives back the very same walls and
-  gates. Apart from case and white space, it accepts no other letters for that maze. This starts
+- Whatever `encode` writes for a maze, `decode` never refuses it, and gives back the very same walls
+  and gates. Apart from case and white space, it accepts no other letters for that maze. This starts
   from the tidied text (see below), goes through the real `decode`, and holds whatever the
   probabilities come to, as long as both directions run the same program (src/inscription.stet). It
   says nothing of a run that stops at a check below.
