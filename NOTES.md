@@ -20,20 +20,33 @@ None.
    is refused for its size.
 8. Putting a byte-order mark before a text that has none, or no-break spaces in place of any of its
    spaces, never changes the answer or the refusal.
+9. Indenting a good plan, or adding blank lines to it, never changes its inscription or its picture.
+   A plan with a loop or a sealed-off cell gets the same refusal, however it's indented or spaced.
 
 ## Other rules
 - Case, spaces, tabs, form feeds and line endings in an inscription are ignored. Apart from that, a
   maze has just one inscription, and any other ending is refused.
-- Blanks at the ends of a plan's lines, blank lines after it and CR LF endings are ignored. A short
-  line of cells, even an empty one, is read as if filled out with spaces, and so has an east gate. A
-  short line of posts is refused, and so is any line that's too long.
+- Blanks at the ends of a plan's lines and CR LF endings are ignored. A short line of cells, even an
+  empty one, is read as if filled out with spaces, and so has an east gate. A short line of posts is
+  refused, and so is any line that's too long.
+- A blank line has only spaces, tabs, form feeds and CRs, and needs no indent. Blank lines are
+  ignored, except where the plan would otherwise lack a line. Between two lines of posts they're one
+  empty line of cells, so a double-spaced plan that has lost a line of cells is read as having an
+  open row there, with a gate at each end. Between two lines of cells they're a line of posts that's
+  been rubbed out, and are refused.
+- A plan's indent is the spaces and tabs before its first `+`. Every line that isn't blank has to
+  begin with the very same ones, so a tab never matches spaces. Any further spaces are part of the
+  plan, as at a west gate. A line that lacks the indent is reported before any other fault.
+- If a plan's first line doesn't start with a `+` after its spaces and tabs, the plan is refused. In
+  looking for the fault, its indent is taken to be as many of them as the last line starts with too.
 - No line of a printed plan or picture ends in a blank, so a line of cells may be empty.
 - In a plan or an inscription, one UTF-8 byte-order mark at the very start is ignored, and a UTF-8
   no-break space means just what a space means in its place. Any other mark, any other character
   outside ASCII and any byte that isn't valid UTF-8 are refused. Neither character is ever printed,
   unless a message quotes a file's name or another word of the command line that has one.
-- A refused plan's message names the first fault found, counting from 1 at the top left. A no-break
-  space is one column, and the leading mark is none.
+- A refused plan's message names the first fault found, counting from 1 at the top left of the text
+  as it was given, with its blank lines and its indent. A tab or a no-break space is one column, and
+  the leading mark is none. A cell is named by its place in the garden.
 - Any of the outer hedge's 2(W + H) places may be a gate, from none to all. Half a gap or a missing
   `+` is refused.
 - `--gates` refuses an empty list, or the first name that's malformed, repeated or off the garden,
@@ -51,6 +64,7 @@ None.
 - An inscription's size is judged from its header, whether or not enough letters follow. A header
   that's cut short has too few letters, unless a side's digits are already past the limit. A
   character that isn't a letter or white space is reported first, wherever it is.
-- A plan's size is judged from its first line and its number of lines, before its walls are checked.
-  Its text is still read whole first, since it may have any number of blanks.
+- A plan's size is judged from its first line and its number of lines, without the indent or the
+  extra blank lines, before its walls are checked. Its text is still read whole first, since it may
+  have any number of blanks.
 - `grow` with no `--seed` grows a different maze each time.
