@@ -289,6 +289,17 @@ test "a leading mark and no-break spaces never change an answer or a refusal" (
   })
 }
 
+test "a double-spaced plan is read, and its faults are found in the text" with scenarios {
+  with_tool(() => {
+    write_file("plan.txt", "\r\n" + sample.replace("\n", "\r\n\r\n"))
+    expect run_command("encode plan.txt") == CommandResult { stdout: "FDPNRJYP\n" }
+    expect run_command("draw", input: "\n+--+\n\n|   |\n\n+--+\n")
+      == refusal("not a plan: line 4 isn't the same length as line 2")
+    expect run_command("draw", input: "\n \n\t\n")
+      == refusal("not a plan: a plan of W by H cells needs 2H + 1 lines of 3W + 1 characters")
+  })
+}
+
 test "a reader that goes away ends the tool as a broken pipe does" with scenarios {
   with_tool(() => {
     process = start_command("grow 3 3")

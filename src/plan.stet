@@ -9,20 +9,25 @@
 // This one has a gate in the north hedge, and one in the east.
 import ./garden { Garden, Wall }
 import ./maze { Maze }
+import ./plan_text { Line, Reader }
 
 // The columns and lines from one post to the next.
 const cell_columns = 3
 const cell_lines = 2
 
-// Lines and columns count from 1.
-pub type Misdrawn = bad_shape | too_large | uneven(line: Int) | unexpected(line: Int, column: Int)
+// Lines and columns are those of the text that was given, and count from 1.
+pub type Misdrawn =
+  | bad_shape
+  | too_large
+  | uneven(line: Int, first_line: Int)
+  | unexpected(line: Int, column: Int)
 
 pub Misdrawn is Shown {
   fn text(self) -> LogLine {
     match self {
       :bad_shape => "a plan of W by H cells needs 2H + 1 lines of 3W + 1 characters"
       :too_large => garden.size_rule
-      :uneven(line) => "line {line} isn't the same length as line 1"
+      :uneven(line, first_line) => "line {line} isn't the same length as line {first_line}"
       :unexpected(line, column) => "line {line}, column {column}: expected a grid of +, -- and |"
     }
   }
@@ -55,17 +60,25 @@ pub fn end_at_gate(edit text: Text) {
   text.push('\n')
 }
 
-// Ignores blanks at the ends of lines, and blank lines at the end.
+// Ignores blanks at the ends of lines, and extra blank lines.
 pub fn read(plan: [u8]) -> Maze {
   claim never panics
 
+  var reader = Reader(plan)
+  line_count = reader.line_count()
+  first = reader.next()
+
   // A list of lines can take more memory than their text, so a vast plan is refused before that.
-  grid = plan.trim_end()
-  garden = measure(grid.cut('\n').0.trim_end(), grid.split('\n').count())
-  lines = grid.split('\n').map(line => line.trim_end())
-  prove lines.size == garden.height * cell_lines + 1
+  garden = measure(first, line_count)
   var gates = List.filled(garden.place_count(), false)
-  for row, line in lines { scan_line(line, row, garden, edit gates) }
+  var lines = List<[u8]>()
+  lines.reserve(line_count)
+  for row in 0..line_count {
+    line = if row == 0 { first } else { reader.next() }
+    scan_line(line, row, garden, edit gates)
+    if line.marks.size > first.marks.size { fail Misdrawn.uneven(line.number, first.number) }
+    lines.push(line.marks)
+  }
 
   // The walls are judged without the gates, so no gate can change the verdict.
   maze = Maze.build(garden, wall => {
@@ -79,15 +92,15 @@ pub fn read(plan: [u8]) -> Maze {
   maze.with_gates(gates)
 }
 
-fn measure(first_line: [u8], line_count: Size) -> Garden {
+fn measure(first_line: Line, line_count: Size) -> Garden {
   claim if succeeds { line_count == result.height * cell_lines + 1 }
 
   // The first line gives the width, so each of its bytes has to be a column.
-  if first_line.find_where(byte => byte >= 0x80) is some(at) {
-    fail Misdrawn.unexpected(1, if at % cell_columns == 2 { at } else { at + 1 })
+  if first_line.marks.find_where(byte => byte >= 0x80) is some(at) {
+    fail unexpected_at(first_line, if at % cell_columns == 2 { at - 1 } else { at })
   }
 
-  width = cells_in(first_line.size, cell_columns)
+  width = cells_in(first_line.marks.size, cell_columns)
   height = cells_in(line_count, cell_lines)
   Garden.sized(width, height) else fail Misdrawn.too_large
 }
@@ -100,7 +113,7 @@ fn cells_in(span: Size, step: Size) -> Size {
 
 // Marks the line's gates, and fails at its first wrong column. A short line is read as if it still
 // had its trailing blanks, so a line of cells has an east gate, and a line of posts lacks a post.
-fn scan_line(line: [u8], row: Size, garden: Garden, edit gates: [Bool]) {
+fn scan_line(line: Line, row: Size, garden: Garden, edit gates: [Bool]) {
   require row <= garden.height * cell_lines, gates.size == garden.place_count()
 
   columns = garden.width * cell_columns + 1
@@ -108,24 +121,25 @@ fn scan_line(line: [u8], row: Size, garden: Garden, edit gates: [Bool]) {
   has_posts = row % cell_lines == 0
   for at in 0..columns by cell_columns {
     is_last = at == columns - 1
-    mark = byte_at(line, at)
+    mark = byte_at(line.marks, at)
     fits = if has_posts { mark == '+' } else { mark is '|' | ' ' }
-    if not fits { fail Misdrawn.unexpected(row + 1, at + 1) }
+    if not fits { fail unexpected_at(line, at) }
     if mark == ' ' and (at == 0 or is_last) {
       gates[garden.place(if is_last { :east } else { :west }, row / cell_lines)] = true
     }
 
     if is_last { break }
 
-    between = [byte_at(line, at + 1), byte_at(line, at + 2)]
+    between = [byte_at(line.marks, at + 1), byte_at(line.marks, at + 2)]
     if has_posts and between == ['-', '-'] { continue }
-    if between != [' ', ' '] { fail Misdrawn.unexpected(row + 1, at + 2) }
+    if between != [' ', ' '] { fail unexpected_at(line, at + 1) }
     if is_outer {
       gates[garden.place(if row == 0 { :north } else { :south }, at / cell_columns)] = true
     }
   }
-
-  if line.size > columns { fail Misdrawn.uneven(row + 1) }
 }
+
+// `at` counts the line's marks from 0.
+fn unexpected_at(line: Line, at: Size) -> Misdrawn { :unexpected(line.number, at + 1) }
 
 fn byte_at(line: [u8], column: Size) -> u8 { line.get(column) else ' ' }

@@ -1,5 +1,6 @@
 import random
 import ./garden { Border }
+import ./maze { Flaw }
 import ./nursery
 import ./samples { SmallLength }
 
@@ -79,10 +80,10 @@ test "line endings and trailing blanks don't matter" {
 
 test "a misdrawn plan is refused, with the place" {
   expect read(each("", "+", "+--+", "+\n|\n+", "+-+\n| |\n+-+", "+--+\n|  |")) fails :bad_shape
-  expect read("+--+\n|  |\n+--+--+") fails :uneven(3)
+  expect read("+--+\n|  |\n+--+--+") fails :uneven(3, 1)
   expect read("+--+\n|--|\n+--+") fails :unexpected(2, 2)
   expect read("+--+\n|  +\n+--+") fails :unexpected(2, 4)
-  expect read("+--+\n|   |\n+--+") fails :uneven(2)
+  expect read("+--+\n|   |\n+--+") fails :uneven(2, 1)
   expect read("+- +\n|  |\n+--+") fails :unexpected(1, 2)
   expect read("   +\n|  |\n+--+") fails :unexpected(1, 1)
   expect read("+--+--+\n|     |\n+--+") fails :unexpected(3, 7)
@@ -162,7 +163,8 @@ test "no character of a plan is ignored" {
       else => none
     }
 
-    opens_gate = plan[at] == '|' and byte == ' '
+    // A line break in place of the east hedge leaves a gate, and then a blank line.
+    opens_gate = plan[at] == '|' and (byte == ' ' or (byte == '\n' and border == :east))
     plan[at] = byte
     if opens_gate and border is some(side) {
       expect read(plan) == samples.with_gates_at(read(sample), [(side, at / 22)])
@@ -203,6 +205,116 @@ test "a wrong character is reported where it is" (
       if wrong == " " and (line[column] is ' ' | '|' or ends_first_line) { continue }
 
       expect fault_in(lines.join("\n")) == fault_at(row, column)
+    }
+  }
+}
+
+test "blank lines may come before a plan and between its lines" {
+  blank = each("\n", "\r\n", " \t\u{c}\n", "\n\n\n")
+  plan = each(sample, gated_sample)
+  expect read(blank + plan) == read(plan)
+  expect read(plan.replace("\n", "\n" + blank)) == read(plan)
+  expect read(blank) fails :bad_shape
+}
+
+test "blank lines between two lines of posts are one empty line of cells" {
+  gap = each("\n\n", "\n\n\n", "\n\n \n\n")
+  expect write(read(["", "+--+", "+  +", "|  |", "+  +", "+--+", ""].join(gap)))
+    == "+--+\n\n+  +\n|  |\n+  +\n\n+--+\n"
+  expect read(["+--+--+", "+  +  +", "+--+--+"].join(gap)) fails :loop_through(1, 1)
+
+  // A blank line somewhere else doesn't make up for a line that's missing.
+  expect read("+--+\n+  +" + gap + "|  |\n+--+") fails :unexpected(2, 1)
+}
+
+test "blank lines count in a message" {
+  expect read("\n\n+--+\n\n|--|\n\n+--+") fails :unexpected(5, 2)
+  expect read("\n\n+--+\n\n+  |\n\n+--+") fails :unexpected(5, 1)
+  expect read("\n\n+--+\n\n|  |\n\n|  +") fails :unexpected(7, 1)
+  expect read("\n\n+--+\n\n\n\n|--+") fails :unexpected(7, 1)
+  expect read("\n\n+-\u{ad}+\n\n|  |\n\n+--+") fails :unexpected(3, 2)
+  expect read("\n\n+--+\n\n|   |\n\n+--+") fails :uneven(5, 3)
+}
+
+// A plan's lines, drawn without `write`. Many have an empty line, a loop or a sealed-off cell.
+fn random_lines(width: Int, height: Int, edit rng: random.Rng) -> List<Text> {
+  garden = Garden { width, height }
+  maze = nursery.grow(garden, rng.below(1_000_000))
+  (gate_share, error_share) = (rng.float(), if rng.chance(0.5) { 0.0 } else { 0.1 })
+  var lines = List<Text>()
+  for y in 0..=height {
+    var posts = "+", cells = ""
+    for x in 0..=width {
+      if x < width {
+        share = if y == 0 or y == height { gate_share } else { error_share }
+        posts.add(if maze.runs_east(x, y) != rng.chance(share) { "--+" } else { "  +" })
+      }
+
+      share = if x == 0 or x == width { gate_share } else { error_share }
+      cells.add(if maze.runs_south(x, y) != rng.chance(share) { "|  " } else { "   " })
+    }
+
+    lines.push(posts)
+    if y < height { lines.push(cells.trim_end()) }
+  }
+
+  lines
+}
+
+// A text, and the number that each of the plan's lines has in it.
+data Pasted { text: Text, numbers: List<Int> }
+
+fn paste(lines: [Text], edit rng: random.Rng) -> Pasted {
+  var pasted = Pasted { text: "", numbers: [] }
+  ending = if rng.chance(0.5) { "\n" } else { "\r\n" }
+  blank_share = 0.7 * rng.float()
+  for line in lines {
+    while rng.chance(blank_share) {
+      pasted.text.add(["", "", " ", "\t", "      \u{c}"][rng.below(5)] + ending)
+    }
+
+    pasted.text.add(line + ending)
+    pasted.numbers.push(pasted.text.count("\n"))
+  }
+
+  pasted
+}
+
+// The plan of the maze that's found, or else why it isn't a maze.
+fn outcome_of(plan: Str) -> Text {
+  write(read(plan) catch Flaw(flaw) { return "{flaw}" })
+}
+
+// Narrow gardens are the likeliest to have an empty line of cells.
+type NarrowLength = Int where 1 <= it <= 5
+
+test "pasting a plan never changes its maze, its loop or its sealed-off cell" (
+  width: NarrowLength,
+  height: SmallLength,
+  seed: Int,
+) {
+  var rng = random.new(seed)
+  lines = random_lines(width, height, edit rng)
+  plan = lines.join("\n") + "\n"
+  outcome = outcome_of(plan)
+  expect outcome == plan or outcome.contains(" of row ")
+  expect outcome_of(paste(lines, edit rng).text) == outcome
+}
+
+test "a wrong character in a pasted plan is reported where it is in the text" (
+  width: NarrowLength,
+  height: SmallLength,
+  seed: Int,
+) {
+  var rng = random.new(seed)
+  var lines = random_lines(width, height, edit rng)
+  row = rng.below(lines.size)
+  line = lines[row].pad_end(3 * width + 1)
+  for column in 0..line.size {
+    for wrong in ["x", ">", "│"] {
+      lines[row] = line[..column] + wrong + line[column + 1..]
+      pasted = paste(lines, edit rng)
+      expect fault_in(pasted.text) == fault_at(pasted.numbers[row] - 1, column)
     }
   }
 }
