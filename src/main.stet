@@ -9,6 +9,7 @@ import ./maze { Maze }
 import ./nursery
 import ./pasted
 import ./plan
+import ./plan_text
 
 // Turns the plan of a hedge maze into a short inscription, and back.
 // With no FILE, a command reads standard input.
@@ -66,6 +67,7 @@ fn main() -> u8 {
   output = run(cli.read<Command>("gatepost")) catch e {
     return match e {
       plan.Misdrawn(reason) => io.report(1, "gatepost: not a plan: {reason}")
+      plan_text.Misindented(reason) => io.report(1, "gatepost: not a plan: {reason}")
       maze.Flaw(reason) => io.report(1, "gatepost: not a maze: {reason}")
       alphabet.Illegible(reason) => io.report(1, "gatepost: not an inscription: {reason.message}")
       gate_names.Misnamed(reason) => cli.report(cli.invalid("gatepost", "--gates: {reason}"))

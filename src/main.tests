@@ -270,6 +270,7 @@ test "a leading mark and no-break spaces never change an answer or a refusal" (
       ("draw", plan_text),
       ("encode", plan_text),
       ("encode", gated_sample.replace("\n", " \n")),
+      ("encode", indented(gated_sample.replace("\n", "\n\n"), "  ")),
       ("decode", " FDPN RJYP "),
     ] {
       var text = copy whole.bytes
@@ -298,6 +299,63 @@ test "a double-spaced plan is read, and its faults are found in the text" with s
     expect run_command("draw", input: "\n \n\t\n")
       == refusal("not a plan: a plan of W by H cells needs 2H + 1 lines of 3W + 1 characters")
   })
+}
+
+fn indented(text: Str, indent: Str) -> Text {
+  text.lines().map(line => "{indent}{line}\n").join("")
+}
+
+test "an indented plan is read" with scenarios {
+  with_tool(() => {
+    expect run_command("encode", input: indented(sample, "    "))
+      == CommandResult { stdout: "FDPNRJYP\n" }
+
+    lines = [
+      "",
+      " ",
+      "\t +  +--+--+--+--+--+\n",
+      "\t |  |  |  |     |  |",
+      "\t +  +  +  +  +--+  +",
+      "\t |              |  |\n\t\n\n   ",
+      "\t +--+--+  +--+  +  +",
+      "\t |           |     |",
+      "\t +  +--+  +--+--+  +\n\n",
+      "\t |  |        |",
+      "\t +--+--+--+--+--+--+\n",
+    ]
+    expect run_command("encode", input: lines.join("\n"))
+      == CommandResult { stdout: "AFDBPKPVNYSW\n" }
+
+    text = "{mark}_\n_ +--+--+\n\n  |     |\n\n _+--+  +\n\n_ |     |\n\n  +--+--+\n\n"
+    expect run_command("draw", input: unbroken(text))
+      == CommandResult { stdout: "╭───────╮\n│       │\n├───╴   │\n│       │\n╰───────╯\n" }
+  })
+}
+
+test "an indented plan's faults are found in the text, and its cells in the garden" with scenarios {
+  command = each("draw", "encode")
+  with_tool(
+    () => for (text, message) in [
+      (
+        "\n\n\t  +--+--+\n\n\t  |     x\n\n\t  +--+--+\n",
+        "not a plan: line 5, column 10: expected a grid of +, -- and |",
+      ),
+      (
+        "\n    +--+--+\n    |     |\n    +--+  +\n  |     |\n    +--+--+\n",
+        "not a plan: line 5 doesn't begin with the same spaces and tabs as the plan's first line",
+      ),
+      (
+        "\n   +--+--+--+\n\n   |        |\n\n   +  +--+--+\n\n   |     |  |\n\n   +--+--+--+\n\n",
+        "not a maze: cell 3 of row 2 is sealed off from the first cell",
+      ),
+      (
+        "> +--+--+\n> |     |\n> +--+--+\n",
+        "not a plan: a plan of W by H cells needs 2H + 1 lines of 3W + 1 characters",
+      ),
+    ] {
+      expect run_command(command, input: text) == refusal(message)
+    }
+  )
 }
 
 test "a reader that goes away ends the tool as a broken pipe does" with scenarios {

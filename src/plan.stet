@@ -60,7 +60,7 @@ pub fn end_at_gate(edit text: Text) {
   text.push('\n')
 }
 
-// Ignores blanks at the ends of lines, and extra blank lines.
+// Ignores an indent, blanks at the ends of lines, and extra blank lines.
 pub fn read(plan: [u8]) -> Maze {
   claim never panics
 
@@ -140,6 +140,8 @@ fn scan_line(line: Line, row: Size, garden: Garden, edit gates: [Bool]) {
 }
 
 // `at` counts the line's marks from 0.
-fn unexpected_at(line: Line, at: Size) -> Misdrawn { :unexpected(line.number, at + 1) }
+fn unexpected_at(line: Line, at: Size) -> Misdrawn {
+  :unexpected(line.number, line.indent_size + at + 1)
+}
 
 fn byte_at(line: [u8], column: Size) -> u8 { line.get(column) else ' ' }

@@ -2,6 +2,7 @@ import random
 import ./garden { Border }
 import ./maze { Flaw }
 import ./nursery
+import ./plan_text { Misindented }
 import ./samples { SmallLength }
 
 const sample = """
@@ -85,7 +86,8 @@ test "a misdrawn plan is refused, with the place" {
   expect read("+--+\n|  +\n+--+") fails :unexpected(2, 4)
   expect read("+--+\n|   |\n+--+") fails :uneven(2, 1)
   expect read("+- +\n|  |\n+--+") fails :unexpected(1, 2)
-  expect read("   +\n|  |\n+--+") fails :unexpected(1, 1)
+  expect read(" --+\n|  |\n+--+") fails :unexpected(1, 1)
+  expect read("   +\n|  |\n+--+") fails Misindented { line: 2 }
   expect read("+--+--+\n|     |\n+--+") fails :unexpected(3, 7)
   expect read("+--+\n|  |\n\n|  |\n+--+") fails :unexpected(3, 1)
 }
@@ -236,6 +238,32 @@ test "blank lines count in a message" {
   expect read("\n\n+--+\n\n|   |\n\n+--+") fails :uneven(5, 3)
 }
 
+test "an indent is no part of a plan" {
+  indent = each(" ", "   ", "    ", "\t", " \t ", " ".repeat(1000))
+  plan = each(sample, gated_sample, "+  +\n\n+  +\n")
+  expect read(indent + plan.replace("\n", "\n" + indent)) == read(plan)
+
+  // An editor may take the indent off a blank line.
+  expect read("{indent}+  +\n\n{indent}+  +") == read("+  +\n\n+  +")
+}
+
+test "a line that doesn't begin with the very same indent is refused" {
+  other = each("", " ", "\t", "  ", "\t ", "         ", "> \t")
+  expect read("\n \t+--+\n\n{other}|  |\n \t+--+") fails Misindented { line: 4 }
+
+  // The message about the number of lines wouldn't say what to mend.
+  expect read("  +--+\n  |  |\n  +--+\nThanks") fails Misindented { line: 4 }
+}
+
+test "the indent counts in a message, and any more of it is a fault" {
+  expect read("\t +--+\n\t |  |\n\t  +--+") fails :unexpected(3, 3)
+  expect read("\t +--+\n\t \t|  |\n\t +--+") fails :unexpected(2, 3)
+  expect read("+--+\n    |  |\n    +--+") fails :uneven(2, 1)
+  expect read("\t  --+\n\t |  |\n\t +--+") fails :unexpected(1, 3)
+  expect read("\u{c}+--+\n\u{c}|  |\n\u{c}+--+") fails :bad_shape
+  expect read("  >> +--+\n  >> |  |\n  >> +--+") fails :unexpected(1, 3)
+}
+
 // A plan's lines, drawn without `write`. Many have an empty line, a loop or a sealed-off cell.
 fn random_lines(width: Int, height: Int, edit rng: random.Rng) -> List<Text> {
   garden = Garden { width, height }
@@ -261,11 +289,15 @@ fn random_lines(width: Int, height: Int, edit rng: random.Rng) -> List<Text> {
   lines
 }
 
-// A text, and the number that each of the plan's lines has in it.
-data Pasted { text: Text, numbers: List<Int> }
+// A text, its indent, and the number that each of the plan's lines has in it.
+data Pasted { text: Text, indent: Text, numbers: List<Int> }
 
 fn paste(lines: [Text], edit rng: random.Rng) -> Pasted {
-  var pasted = Pasted { text: "", numbers: [] }
+  var pasted = Pasted { text: "", indent: "", numbers: [] }
+  while rng.chance(0.7) {
+    pasted.indent.push(if rng.chance(0.7) { ' ' } else { '\t' })
+  }
+
   ending = if rng.chance(0.5) { "\n" } else { "\r\n" }
   blank_share = 0.7 * rng.float()
   for line in lines {
@@ -273,7 +305,8 @@ fn paste(lines: [Text], edit rng: random.Rng) -> Pasted {
       pasted.text.add(["", "", " ", "\t", "      \u{c}"][rng.below(5)] + ending)
     }
 
-    pasted.text.add(line + ending)
+    if not line.is_empty() or rng.chance(0.5) { pasted.text.add(pasted.indent + line) }
+    pasted.text.add(ending)
     pasted.numbers.push(pasted.text.count("\n"))
   }
 
@@ -314,7 +347,30 @@ test "a wrong character in a pasted plan is reported where it is in the text" (
     for wrong in ["x", ">", "│"] {
       lines[row] = line[..column] + wrong + line[column + 1..]
       pasted = paste(lines, edit rng)
-      expect fault_in(pasted.text) == fault_at(pasted.numbers[row] - 1, column)
+      :unexpected(_, bare_column) = fault_at(row, column) else panic("it names a place")
+      expect fault_in(pasted.text)
+        == :unexpected(pasted.numbers[row], pasted.indent.size + bare_column)
     }
+  }
+}
+
+fn misindented_line(plan: Str) -> Int? {
+  _ = read(plan) catch Misindented(fault) { return fault.line }
+  none
+}
+
+test "a line that lacks some of the indent is named" (
+  width: NarrowLength,
+  height: SmallLength,
+  seed: Int,
+) {
+  var rng = random.new(seed)
+  pasted = paste(random_lines(width, height, edit rng), edit rng)
+  for number in pasted.numbers[1..] {
+    // It lacks a tab, since a west gate's spaces could stand in for a space.
+    var lines = pasted.text.lines().map(line => "\t{line}")
+    lines[number - 1] = lines[number - 1][1..]
+    if lines[number - 1].is_blank() { continue }
+    expect misindented_line(lines.join("\n")) == number
   }
 }

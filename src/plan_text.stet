@@ -1,23 +1,54 @@
-// Finds a plan's own lines in a text that may have blank lines added anywhere.
+// Finds a plan's own lines in a text that may be indented, and have blank lines added anywhere.
 //
 // Blank lines can't all be dropped. A line of cells is empty if it has no hedges and a gate at each
 // end, and then it's told from an extra line by the lines of posts on both sides of it.
 
-// One of the plan's lines, without the blanks at its end.
+const indenting = ascii_set(" \t")
+
+// A line that isn't blank, and doesn't begin with the plan's indent.
+pub data Misindented { line: Int }
+
+pub Misindented is Shown {
+  fn text(self) -> LogLine {
+    "line {@line} doesn't begin with the same spaces and tabs as the plan's first line"
+  }
+}
+
+// One of the plan's lines, without the indent or the blanks at its end.
 pub data Line {
   number: Size,  // In the text, counting from 1.
+  indent_size: Size,
   marks: [u8],
 }
 
 // Goes down the lines of a plan.
-pub type Reader { rest: [u8], lines_passed: Size = 0, are_posts_due: Bool = true }
+pub type Reader {
+  rest: [u8],
+  indent: [u8] = [],
+  lines_passed: Size = 0,
+  are_posts_due: Bool = true,
+}
 
 pub fn Reader.new(text: [u8]) -> Reader {
   var reader = Reader { rest: text.trim_end() }
   _ = reader.skip_blank_lines()
-  reader
+  Reader { ..reader, indent: indent_of(reader.rest) }
 }
 
+// Takes a text that starts with the plan's first line.
+fn indent_of(text: [u8]) -> [u8] {
+  blanks = text[..text.skip(0, indenting)]
+  if text.get(blanks.size) == '+' { return blanks }
+
+  // The plan will be refused. A blank may be where the first post belongs, so the last line has to
+  // show where that is.
+  last_line = text.cut_last('\n').1 else text
+  var size = 0
+  while size < blanks.size and last_line.get(size) == blanks[size] { size += 1 }
+  blanks[..size]
+}
+
+// Fails at the first line that's Misindented.
 pub fn Reader.line_count(take self) -> Size {
   var count = 0
   while not @rest.is_empty() {
@@ -28,16 +59,19 @@ pub fn Reader.line_count(take self) -> Size {
   count
 }
 
-// Past the end of the plan, every line is empty.
+// A text with no plan in it gives an empty line.
 pub fn Reader.next(edit self) -> Line {
   stands_for_a_line = @skip_blank_lines() and @is_out_of_turn()
   @are_posts_due = not @are_posts_due
-  if stands_for_a_line { return Line { number: @lines_passed, marks: [] } }
+  if stands_for_a_line {
+    return Line { number: @lines_passed, indent_size: 0, marks: [] }
+  }
 
   (line, rest) = @rest.cut('\n')
   @rest = rest else []
   @lines_passed += 1
-  Line { number: @lines_passed, marks: line.trim_end() }
+  marks = line.strip_prefix(@indent) else fail Misindented { line: @lines_passed }
+  Line { number: @lines_passed, indent_size: @indent.size, marks: marks.trim_end() }
 }
 
 // Returns whether there were any.
