@@ -67,29 +67,17 @@ pub fn read(plan: [u8]) -> Maze {
   var reader = Reader(plan)
   line_count = reader.line_count()
   first = reader.next()
-
-  // A list of lines can take more memory than their text, so a vast plan is refused before that.
   garden = measure(first, line_count)
   var gates = List.filled(garden.place_count(), false)
-  var lines = List<[u8]>()
-  lines.reserve(line_count)
+  var openings = List.filled(2 * garden.cell_count(), false)
   for row in 0..line_count {
     line = if row == 0 { first } else { reader.next() }
-    scan_line(line, row, garden, edit gates)
+    scan_line(line, row, garden, edit gates, edit openings)
     if line.marks.size > first.marks.size { fail Misdrawn.uneven(line.number, first.number) }
-    lines.push(line.marks)
   }
 
   // The walls are judged without the gates, so no gate can change the verdict.
-  maze = Maze.build(garden, wall => {
-    (row, column) = (wall.y * cell_lines, wall.x * cell_columns)
-    match wall.side {
-      :north => byte_at(lines[row], column + 1) == ' '
-      :west => byte_at(lines[row + 1], column) == ' '
-    }
-  })
-
-  maze.with_gates(gates)
+  Maze.build(garden, wall => openings[garden.position(wall)]).with_gates(gates)
 }
 
 fn measure(first_line: Line, line_count: Size) -> Garden {
@@ -111,30 +99,39 @@ fn cells_in(span: Size, step: Size) -> Size {
   span / step
 }
 
-// Marks the line's gates, and fails at its first wrong column. A short line is read as if it still
-// had its trailing blanks, so a line of cells has an east gate, and a line of posts lacks a post.
-fn scan_line(line: Line, row: Size, garden: Garden, edit gates: [Bool]) {
-  require row <= garden.height * cell_lines, gates.size == garden.place_count()
+// Marks the line's gates and openings, and fails at its first wrong column. A short line is read as
+// if it still had its trailing blanks, so a line of cells has an east gate, and a line of posts
+// lacks a post.
+fn scan_line(line: Line, row: Size, garden: Garden, edit gates: [Bool], edit openings: [Bool]) {
+  require row <= garden.height * cell_lines
+  require gates.size == garden.place_count(), openings.size == 2 * garden.cell_count()
 
-  columns = garden.width * cell_columns + 1
   is_outer = row == 0 or row == garden.height * cell_lines
   has_posts = row % cell_lines == 0
-  for at in 0..columns by cell_columns {
-    is_last = at == columns - 1
+  y = row / cell_lines
+  for x in 0..=garden.width {
+    at = x * cell_columns
+    is_last = x == garden.width
     mark = byte_at(line.marks, at)
     fits = if has_posts { mark == '+' } else { mark is '|' | ' ' }
     if not fits { fail unexpected_at(line, at) }
-    if mark == ' ' and (at == 0 or is_last) {
-      gates[garden.place(if is_last { :east } else { :west }, row / cell_lines)] = true
+    if x > 0 and not is_last {
+      if not has_posts {
+        openings[garden.position(Wall { x, y, side: :west })] = mark == ' '
+      }
+    } else if mark == ' ' {
+      gates[garden.place(if is_last { :east } else { :west }, y)] = true
     }
 
     if is_last { break }
 
-    between = [byte_at(line.marks, at + 1), byte_at(line.marks, at + 2)]
-    if has_posts and between == ['-', '-'] { continue }
-    if between != [' ', ' '] { fail unexpected_at(line, at + 1) }
+    (left, right) = (byte_at(line.marks, at + 1), byte_at(line.marks, at + 2))
+    if has_posts and left == '-' and right == '-' { continue }
+    if left != ' ' or right != ' ' { fail unexpected_at(line, at + 1) }
     if is_outer {
-      gates[garden.place(if row == 0 { :north } else { :south }, at / cell_columns)] = true
+      gates[garden.place(if row == 0 { :north } else { :south }, x)] = true
+    } else if has_posts {
+      openings[garden.position(Wall { x, y, side: :north })] = true
     }
   }
 }

@@ -76,18 +76,31 @@ pub fn Reader.next(edit self) -> Line {
 
 // Returns whether there were any.
 fn Reader.skip_blank_lines(edit self) -> Bool {
-  blanks = @rest[..@rest.size - @rest.trim_start().size]
-  last_end = blanks.find_last('\n') else return false
-  @lines_passed += blanks.count(byte => byte == '\n')
-  @rest = @rest[last_end + 1..]
-  true
+  var line_start = 0
+  for at, byte in @rest {
+    if not byte.is_space() { break }
+    if byte == '\n' {
+      line_start = at + 1
+      @lines_passed += 1
+    }
+  }
+
+  @rest = @rest[line_start..]
+  line_start > 0
 }
 
 // Whether the next line has cells where posts are due, or the other way round. It goes by most of
 // the line's marks, so that a wrong one is still reported where it is.
 fn Reader.is_out_of_turn(self) -> Bool {
-  line = @rest.cut('\n').0
-  post_marks = line.count(byte => byte is '+' | '-')
-  cell_marks = line.count(byte => byte == '|')
+  var post_marks = 0, cell_marks = 0
+  for byte in @rest {
+    match byte {
+      '\n' => break
+      '+' | '-' => post_marks += 1
+      '|' => cell_marks += 1
+      else => {}
+    }
+  }
+
   if @are_posts_due { cell_marks > post_marks } else { post_marks > cell_marks }
 }
