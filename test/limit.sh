@@ -15,9 +15,14 @@ comb() {
   }'
 }
 
-# Takes a width and a height.
+# Indents a plan, and puts a blank line above it and after every line.
+pasted() {
+  awk 'BEGIN { print "" } { print "\t  " $0; print "" }'
+}
+
+# Takes a width, a height and any filter for the plan.
 refused() {
-  comb "$1" "$2" > plan
+  comb "$1" "$2" | ${3:-cat} > plan
   for command in draw encode; do
     status=0
     timeout 20 "$PROGRAM" "$command" plan > output 2> message || status=$?
@@ -35,11 +40,13 @@ accepted() {
   "$PROGRAM" encode plan > inscription
   [ "$(cksum < inscription)" = "$3" ] || { echo "expected $3, not $(cksum < inscription)"; exit 1; }
   "$PROGRAM" decode inscription | cmp - plan
+  pasted < plan | "$PROGRAM" encode | cmp - inscription
 }
 
 refused 2001 2000
 refused 1 4000001
 refused 4000001 1
+refused 1 4000001 pasted
 
 accepted 1 4000000 "321908010 9"
 accepted 4000000 1 "2413574587 9"
@@ -47,4 +54,15 @@ accepted 16 250000 "2257210045 1362928"
 
 # The largest square is far too slow to encode here.
 "$PROGRAM" grow 2000 2000 --seed 1 > plan
-"$PROGRAM" draw plan > /dev/null
+"$PROGRAM" draw plan > picture
+pasted < plan | "$PROGRAM" draw | cmp - picture
+
+# Neither an indent nor blank lines count toward the limit. Each line of cells here is empty.
+awk 'BEGIN { for (y = 0; y < 4000000; y++) print "+  +\n"; print "+  +" }' > plan
+"$PROGRAM" encode plan > inscription
+pasted < plan | "$PROGRAM" encode | cmp - inscription
+
+head -c 20000000 /dev/zero | tr '\0' ' ' > indent
+tr ' ' '\n' < indent > blanks
+for line in '+--+' '|  |' '+--+'; do cat blanks indent; echo "$line"; done > plan
+[ "$(timeout 20 "$PROGRAM" encode plan)" = AAA ]
