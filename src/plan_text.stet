@@ -16,7 +16,7 @@ pub Misindented is Shown {
 
 // One of the plan's lines, without the indent or the blanks at its end.
 pub data Line {
-  number: Size,  // In the text, counting from 1.
+  number: Int,  // In the text, counting from 1.
   indent_size: Size,
   marks: [u8],
 }
@@ -25,9 +25,11 @@ pub data Line {
 pub type Reader {
   rest: [u8],
   indent: [u8] = [],
-  lines_passed: Size = 0,
+  breaks_passed: Size = 0,
   are_posts_due: Bool = true,
 }
+  // Each line break was a byte of the text, so counting them can't overflow.
+  claim @breaks_passed + @rest.size <= Size.largest()
 
 pub fn Reader.new(text: [u8]) -> Reader {
   var reader = Reader { rest: text.trim_end() }
@@ -64,14 +66,15 @@ pub fn Reader.next(edit self) -> Line {
   stands_for_a_line = @skip_blank_lines() and @is_out_of_turn()
   @are_posts_due = not @are_posts_due
   if stands_for_a_line {
-    return Line { number: @lines_passed, indent_size: 0, marks: [] }
+    return Line { number: @breaks_passed, indent_size: 0, marks: [] }
   }
 
   (line, rest) = @rest.cut('\n')
+  number = @breaks_passed + 1
   @rest = rest else []
-  @lines_passed += 1
-  marks = line.strip_prefix(@indent) else fail Misindented { line: @lines_passed }
-  Line { number: @lines_passed, indent_size: @indent.size, marks: marks.trim_end() }
+  if rest is not none { @breaks_passed += 1 }
+  marks = line.strip_prefix(@indent) else fail Misindented { line: number }
+  Line { number, indent_size: @indent.size, marks: marks.trim_end() }
 }
 
 // Returns whether there were any.
@@ -81,7 +84,7 @@ fn Reader.skip_blank_lines(edit self) -> Bool {
     if not byte.is_space() { break }
     if byte == '\n' {
       line_start = at + 1
-      @lines_passed += 1
+      @breaks_passed += 1
     }
   }
 
