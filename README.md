@@ -63,7 +63,20 @@ letters to 315.
 sealed-off cell, and 2 for a wrong command line or a failure to read or write.
 
 Pasted text is fine. One byte-order mark at the very start is ignored, and a no-break space counts as
-a space. Any other character outside ASCII is refused.
+a space. Any other character outside ASCII is refused. A pasted plan may also have:
+- CR LF endings, and blanks at the ends of its lines.
+- Any number of blank lines before it, between its lines or after it. A line with only white space
+  is blank.
+- An indent of any length, as the plans on this page do. That's the spaces and tabs before the first
+  `+`. Every line that isn't blank has to begin with the very same ones, and one that doesn't is
+  refused by its number. Quoting marks such as `>` are refused too.
+
+A message's line and column are those of the text that you gave, with its blank lines and its
+indent, and a tab is one column. A cell is named by its place in the garden.
+
+A row with no hedges across it and a gate at each end is drawn as an empty line, so blank lines
+between two lines of posts are read as such a row. If a double-spaced plan has lost a line of cells,
+it may be taken for a different maze.
 
 A garden can have at most 4,000,000 cells, its width times its height, whatever its shape. `grow`
 refuses a larger one with exit code 2, and the other commands with 1. A square garden near the limit
@@ -168,5 +181,8 @@ the program before it printed anything, and no input is known that fails one:
   wide (test/last-bit.sh). Eight inscriptions, from 30 by 30 to 16 by 250,000, never change, and
   nor do thirteen with gates.
 - That `grow` always finds a maze, and makes each 3 by 3 maze equally often.
+- That an indent and blank lines never change a plan's maze, or its refusal for a loop or a
+  sealed-off cell (src/plan_text.stet): for random plans, and for good ones at the limit
+  (test/limit.sh).
 - That plans are read, written and drawn rightly, that a refusal names the right place, and the
   command line, including which gate a name means.
