@@ -130,43 +130,38 @@ A 300 by 300 garden takes 2.5 s on one core (`STET_CORES=1`), and 2.1 s on four 
 
 ## How sure it is
 
+The proofs are about mazes and letters. That a plan's text is read, written and drawn as the right
+maze is only tested, and so is how short an inscription is. The proofs also allow a run to stop at
+one of the two checks below, or by running out of memory.
+
 **Proved,** for every garden within the limit:
-- No garden of more than 4,000,000 cells is ever made, by any command, and the one check of a size
-  refuses no other (src/garden.stet). Measuring a plan, and reading `grow`'s numbers, are only
-  tested.
-- Whatever `encode` writes for a maze, `decode` never refuses it, and gives back the very same walls
-  and gates. Apart from case and white space, it accepts no other letters for that maze. This starts
-  from the tidied text (see below), goes through the real `decode`, and holds whatever the
-  probabilities come to, as long as both directions run the same program (src/inscription.stet). It
-  says nothing of a run that stops at a check below.
-- The header and the arithmetic coder each read back what was written (src/header.stet,
-  src/coder.stet). A garden one cell wide with no gates is never taken for a gated one.
-- No letters can hang `decode` or crash it, and no maze can crash `encode`, except at the checks
-  below or by running out of memory. That covers every index and sum in the tuned code, and that each
-  snapshot is made before it's needed (src/schedule.stet).
-- No text can crash the reading of a plan, and no maze can crash the writing of one (src/plan.stet).
-  No list of names can crash the reading of `--gates` (src/gate_names.stet).
-- A byte-order mark before a text that has none, or a no-break space in place of any space, leaves
-  the tidied text just the same (src/pasted.stet). That each command reads only the tidied text is
-  only tested.
-- A set of walls is accepted just if there's exactly one route between any two cells. Every maze
-  that's read, grown, turned or decoded has that property (src/maze.stet, and src/layout.stet for
-  the definition). Finding the walls in a plan's text is only tested.
+- Whatever `encode` writes for a maze, `decode` accepts, and gives back the very same walls and
+  gates, as long as both run the same program. Apart from case and white space, it accepts no other
+  letters for that maze (src/inscription.stet). So a garden one cell wide with no gates is never
+  taken for a gated one.
+- Rounding never rules out a possible wall, unless it stops the run at the first check below. A wall
+  is left out of the code only if no maze has the other answer (src/frontier.stet). For any other
+  wall, the code has room for both answers, whatever their probabilities (src/coder.stet).
+- A set of walls is accepted just if there's exactly one route between any two cells. That's true of
+  every maze that's read, grown or decoded (src/maze.stet, and src/layout.stet for the definition).
 - A maze can be given any gates, and they change none of its walls (src/maze.stet). That gates in a
   plan's text never change whether it's accepted is only tested.
-- Rounding never rules out a possible wall. A wall goes uncoded only if no maze has the other
-  answer, and any answers about the coded walls make a maze (src/frontier.stet). Whatever chance a
-  coded wall is given, the coder leaves room for both answers, in proportion to that chance to within
-  one part in 26^12.
-- A rank-one update's scale is always a finite number, since an answer whose probability is near 0,
-  or isn't a number, is stopped before the division (src/laplacian.stet).
+- No command ever makes a garden of more than 4,000,000 cells, and no other width and height are
+  refused as too large (src/garden.stet). Finding the width and height in a plan, or on `grow`'s
+  command line, is only tested.
+- No letters can crash decoding or make it run forever, and no maze can crash encoding
+  (src/inscription.stet).
+- No text can crash the reading of a plan, and no maze can crash the writing of one (src/plan.stet).
+  No list of names can crash the reading of `--gates` (src/gate_names.stet).
+- Tidying a pasted text gives the same result with or without a byte-order mark at its start, and
+  with a no-break space in place of any space (src/pasted.stet). That each command tidies its input
+  first is only tested.
 
-The proofs say that the tuned arithmetic runs safely and repeats itself, and not what it comes to.
-
-**Checked on every run,** since no proof follows the probabilities' values. Either check would stop
+**Checked as it runs,** since no proof says what the probabilities come to. A failed check would stop
 the program before it printed anything, and no input is known that fails one:
-- Each answer's probability is at least one in a billion.
-- A code isn't so short that `decode` would refuse it unread.
+- Each wall, open or hedged as it is in the maze, has a probability of at least one in a billion. So
+  a rank-one update never divides by zero, or by something that isn't a number (src/laplacian.stet).
+- `encode` hasn't made a code so short that `decode` would refuse it unread.
 
 **Only tested:**
 - That the probabilities are right, against exact determinants, and that they stay far from the
@@ -184,5 +179,6 @@ the program before it printed anything, and no input is known that fails one:
 - That an indent and blank lines never change a plan's maze, or its refusal for a loop or a
   sealed-off cell (src/plan_text.stet): for random plans, and for good ones at the limit
   (test/limit.sh).
-- That plans are read, written and drawn rightly, that a refusal names the right place, and the
-  command line, including which gate a name means.
+- That plans are read, written and drawn rightly, and the command line, including which gate a name
+  means.
+- That a refusal names the right place. REVIEWS.md has a case where it doesn't.
