@@ -100,6 +100,14 @@ test "grow opens the named gates, and keeps the seed's inner walls" with scenari
   })
 }
 
+test "several lists of gates are all read, but only the last seed is" with scenarios {
+  with_tool(() => {
+    expect run_command("grow 6 4 --seed 1 --gates N1 --gates E4")
+      == CommandResult { stdout: gated_sample }
+    expect run_command("grow 6 4 --seed 2 --seed 1") == CommandResult { stdout: sample }
+  })
+}
+
 test "a gated plan becomes an inscription, and comes back" with scenarios {
   with_tool(() => {
     expect run_command("encode", input: gated_sample) == CommandResult { stdout: "AFDBPKPVNYSW\n" }
@@ -159,6 +167,10 @@ test "a wrong list of gates exits with 2, and the name at fault is quoted" with 
       ("--gates N1,n1", `"n1" is repeated`),
       ("--gates N1,", `"" isn't N, E, S or W and then a cell's number`),
       ("--gates -N1", `"-N1" isn't N, E, S or W and then a cell's number`),
+      ("--gates X9 --gates S1", `"X9" isn't N, E, S or W and then a cell's number`),
+      ("--gates N1,S2 --gates n01", `"n01" is repeated`),
+      ("--gates= --gates S1", `"" isn't N, E, S or W and then a cell's number`),
+      ("--gates S1 --gates=", `"" isn't N, E, S or W and then a cell's number`),
     ] {
       expect run_command("grow 6 4 {option}")
         == CommandResult { exit_code: 2, stderr: "gatepost: --gates: {reason} (see --help)\n" }
