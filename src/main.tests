@@ -1,5 +1,7 @@
 // These tests run the real main on a simulated machine.
 import server/scenarios { CommandResult, run_command, start_command, write_file }
+import ./garden { Border }
+import ./samples
 
 fn with_tool(scene: fn()) { scenarios.run(main, autostart: false, scene) }
 
@@ -174,6 +176,43 @@ test "a wrong list of gates exits with 2, and the name at fault is quoted" with 
     ] {
       expect run_command("grow 6 4 {option}")
         == CommandResult { exit_code: 2, stderr: "gatepost: --gates: {reason} (see --help)\n" }
+    }
+  })
+}
+
+// Short names for a 2 by 2 garden, so that some are repeated, and two that are no gate.
+table GateName | typed: Str | spot: (Border, Int)? {
+  north        | "N1"       | (:north, 0)
+  north_again  | "n01"      | (:north, 0)
+  east         | "E2"       | (:east, 1)
+  south        | "S2"       | (:south, 1)
+  west         | "w1"       | (:west, 0)
+  off_garden   | "E3"       | none
+  empty        | ""         | none
+}
+
+// Each name after the first comes with whether it starts a new list.
+type LaterNames = List<(GateName, Bool)> where it.size <= 4
+
+test "every named gate is opened or the command is refused, however the names are split up" (
+  first: GateName,
+  later: LaterNames,
+) with scenarios {
+  var names: List<GateName> = [first], options = "--gates={first.typed}"
+  for (name, starts_list) in later {
+    names.push(name)
+    options.add(if starts_list { " --gates={name.typed}" } else { ",{name.typed}" })
+  }
+
+  spots = names.filter_map(name => name.spot)
+  with_tool(() => {
+    outcome = run_command("grow 2 2 --seed 1 {options}")
+    if Set.of(spots).size == names.size {
+      closed = nursery.grow(Garden { width: 2, height: 2 }, 1)
+      expect outcome == CommandResult { stdout: plan.write(samples.with_gates_at(closed, spots)) }
+    } else {
+      expect outcome.exit_code == 2 and outcome.stdout == ""
+      expect outcome == run_command("grow 2 2 --gates={names.map(name => name.typed).join(",")}")
     }
   })
 }
