@@ -22,6 +22,7 @@ None.
    spaces, never changes the answer or the refusal.
 9. Indenting a good plan, or adding blank lines to it, never changes its inscription or its picture.
    A plan with a loop or a sealed-off cell gets the same refusal, however it's indented or spaced.
+10. Every gate that I name is opened, or the command is refused.
 
 ## Other rules
 - Case, spaces, tabs, form feeds and line endings in an inscription are ignored. Apart from that, a
@@ -52,6 +53,8 @@ None.
 - `--gates` refuses an empty list, or the first name that's malformed, repeated or off the garden,
   with exit code 2 and nothing on standard output. The message quotes the name as it was typed. A
   name's number is just digits, with no sign or spaces, and N01 is the same gate as N1.
+- An empty list among several `--gates` is refused as an empty name, as it is in `N1,`. Of several
+  `--seed`s, the last counts.
 - An inscription has no check letter by default. The owner has settled that the fewest letters come
   first. So a wrong letter may well spell a different maze, with no warning. A missing or extra one
   is usually refused, but not always: DCIDJ is a 4 by 3 maze, and DDCIDJ is a 4 by 4 one.

@@ -30,6 +30,7 @@ of 4.
 
 A maze may have gates in its outer hedge, any number from none to all. `--gates` names each by its
 side, N, E, S or W, and its cell's number along that side, counting from 1 at the west or the north.
+Several lists mean what they would if joined by commas, so `--gates N1 --gates E4` is `--gates N1,E4`.
 
     $ tmp/gatepost grow 6 4 --seed 1 --gates N1,E4 | tee tmp/plan
     +  +--+--+--+--+--+

@@ -20,8 +20,8 @@ type Command =
   | decode(file: cli.File?)                    // print the plan for an inscription
 
 data Grow {
-  seed: Int?,           // the same seed grows the same maze
-  gates: cli.AnyText?,  // the gates to open, such as N1,E4, counting cells from the west or north
+  seed: Int?,                // the same seed grows the same maze
+  gates: List<cli.AnyText>,  // gates to open, such as N1,E4, counting cells from the west or north
 }
 
 Command is cli.Cli
@@ -36,9 +36,10 @@ fn read_plan(file: cli.File?) -> Maze { plan.read(read_input(file)) }
 
 // The names are read first, so that a wrong one is refused at once.
 fn grow(garden: Garden, options: Grow) -> Maze {
-  gates = match options.gates {
-    some(names) => gate_names.read(garden, names.text())
-    none => List.filled(garden.place_count(), false)
+  gates = if options.gates.is_empty() {
+    List.filled(garden.place_count(), false)
+  } else {
+    gate_names.read(garden, options.gates.map(names => names.text()).join(","))
   }
 
   nursery.grow(garden, options.seed else Random.below(Int.max_value())).with_gates(gates)
