@@ -352,6 +352,21 @@ test "a double-spaced plan is read, and its faults are found in the text" with s
   })
 }
 
+test "after a blank line, a refusal names the first place that's wrong" with scenarios {
+  command = each("draw", "encode")
+  with_tool(
+    () => for (text, place) in [
+      ("+--+--+\n\n|  ---|\n\n+--+--+\n", "line 3, column 4"),
+      ("+--+\n\n   +\n\n+--+\n", "line 3, column 4"),
+      ("+--+--+\n\n|  ---|\n+--+--+\n", "line 3, column 4"),
+      ("+--+\n|  |\n\n|  |\n+--+\n", "line 4, column 1"),
+    ] {
+      expect run_command(command, input: text)
+        == refusal("not a plan: {place}: expected a grid of +, -- and |")
+    }
+  )
+}
+
 fn indented(text: Str, indent: Str) -> Text {
   text.lines().map(line => "{indent}{line}\n").join("")
 }
