@@ -371,6 +371,29 @@ fn indented(text: Str, indent: Str) -> Text {
   text.lines().map(line => "{indent}{line}\n").join("")
 }
 
+test "a common slip is refused with its place" with scenarios {
+  command = each("draw", "encode")
+  lines = sample.lines()
+  with_tool(() => {
+    for (text, place) in [
+      ("My maze:\n{sample}", "line 1, column 1"),
+      (indented(sample, "> "), "line 1, column 1"),
+      ("{sample}Thanks\n", "line 10, column 1"),
+      ("+{sample[2..]}", "line 1, column 2"),
+      ((lines[..3] + lines[4..]).join("\n"), "line 4, column 1"),
+      ((lines[..4] + lines[5..]).join("\n"), "line 5, column 1"),
+    ] {
+      expect run_command(command, input: text)
+        == refusal("not a plan: {place}: expected a grid of +, -- and |")
+    }
+
+    for ending in ["", "\n", "\n\n\n"] {
+      expect run_command(command, input: lines[..8].join("\n") + ending)
+        == refusal("not a plan: it stops too soon, after line 8")
+    }
+  })
+}
+
 test "an indented plan is read" with scenarios {
   with_tool(() => {
     expect run_command("encode", input: indented(sample, "    "))
