@@ -1,7 +1,11 @@
 # Notes
 
 ## Open questions
-None.
+- Which column should a refusal give where the fault is a blank, such as a space in place of a `+`,
+  a tab inside a line, or a line of posts that ends early? To the letter, a run of blanks only goes
+  wrong at the next mark or at the line's end, since the line might have stopped there. For now it's
+  the column of the wrong blank or of the missing post, which is the place to mend. The line is the
+  same either way.
 
 ## Rules that must always hold
 1. Within the limit of rule 7, my maze has just one inscription, and keeps it, with gates or
@@ -23,6 +27,8 @@ None.
 9. Indenting a good plan, or adding blank lines to it, never changes its inscription or its picture.
    A plan with a loop or a sealed-off cell gets the same refusal, however it's indented or spaced.
 10. Every gate that I name is opened, or the command is refused.
+11. Unless a text is blank or too large, a refusal for how it's drawn names the line of its first
+    fault, or before that, the first line that lacks the indent.
 
 ## Other rules
 - Case, spaces, tabs, form feeds and line endings in an inscription are ignored. Apart from that, a
@@ -31,10 +37,9 @@ None.
   empty one, is read as if filled out with spaces, and so has an east gate. A short line of posts is
   refused, and so is any line that's too long.
 - A blank line has only spaces, tabs, form feeds and CRs, and needs no indent. Blank lines are
-  ignored, except where the plan would otherwise lack a line. Between two lines of posts they're one
-  empty line of cells, so a double-spaced plan that has lost a line of cells is read as having an
-  open row there, with a gate at each end. Between two lines of cells they're a line of posts that's
-  been rubbed out, and are refused.
+  ignored, except between two lines of posts, where they're one empty line of cells. They're never
+  named as a fault. Where a line of posts is missing between two lines of cells, the second of those
+  is named.
 - A plan's indent is the spaces and tabs before its first `+`. Every line that isn't blank has to
   begin with the very same ones, so a tab never matches spaces. Any further spaces are part of the
   plan, as at a west gate. A line that lacks the indent is reported before any other fault.
@@ -45,9 +50,8 @@ None.
   no-break space means just what a space means in its place. Any other mark, any other character
   outside ASCII and any byte that isn't valid UTF-8 are refused. Neither character is ever printed,
   unless a message quotes a file's name or another word of the command line that has one.
-- A refused plan's message names the first fault found, counting from 1 at the top left of the text
-  as it was given, with its blank lines and its indent. A tab or a no-break space is one column, and
-  the leading mark is none. A cell is named by its place in the garden.
+- A fault's place counts from 1 at the top left of the text as it was given. A no-break space is one
+  column, and the leading mark is none. A wholly blank text is told what shape a plan has.
 - Any of the outer hedge's 2(W + H) places may be a gate, from none to all. Half a gap or a missing
   `+` is refused.
 - `--gates` refuses an empty list, or the first name that's malformed, repeated or off the garden,
@@ -69,5 +73,7 @@ None.
   character that isn't a letter or white space is reported first, wherever it is.
 - A plan's size is judged from its first line and its number of lines, without the indent or the
   extra blank lines, before its walls are checked. Its text is still read whole first, since it may
-  have any number of blanks.
+  have any number of blanks. A last row that isn't finished doesn't count, but other lines that don't
+  belong do, such as two lines of sign-off. A first line gives no width, and is refused at its first
+  fault, unless it's 3W + 1 characters of ASCII with a `+` among them.
 - `grow` with no `--seed` grows a different maze each time.

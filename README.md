@@ -72,6 +72,12 @@ a space. Any other character outside ASCII is refused. A pasted plan may also ha
   `+`. Every line that isn't blank has to begin with the very same ones, and one that doesn't is
   refused by its number. Quoting marks such as `>` are refused too.
 
+A misdrawn plan is refused at the first place, reading from the top, at which the text can no longer
+become a well-drawn plan. A fault in the two columns between posts is given at the first of them, and
+a line that's too long has no column. A text that stops too soon is named by its last line that isn't
+blank. A line that lacks the indent, and then a plan that's too large, are reported before any of
+those.
+
 A message's line and column are those of the text that you gave, with its blank lines and its
 indent, and a tab is one column. A cell is named by its place in the garden.
 
@@ -181,5 +187,6 @@ the program before it printed anything, and no input is known that fails one:
   sealed-off cell (src/plan_text.stet): for random plans, and for good ones at the limit
   (test/limit.sh).
 - That plans are read, written and drawn rightly, and the command line, including which gate a name
-  means.
-- That a refusal names the right place. REVIEWS.md has a case where it doesn't.
+  means, and that every gate that's named is opened.
+- That a refusal names the right place: against a model, for small plans with up to three slips
+  (src/first_fault.tests).

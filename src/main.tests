@@ -439,7 +439,7 @@ test "an indented plan's faults are found in the text, and its cells in the gard
       ),
       (
         "> +--+--+\n> |     |\n> +--+--+\n",
-        "not a plan: a plan of W by H cells needs 2H + 1 lines of 3W + 1 characters",
+        "not a plan: line 1, column 1: expected a grid of +, -- and |",
       ),
     ] {
       expect run_command(command, input: text) == refusal(message)

@@ -7,7 +7,7 @@
 //   +--+--+--+
 //
 // This one has a gate in the north hedge, and one in the east.
-import ./garden { Garden, Wall }
+import ./garden { Border, Garden, Wall }
 import ./maze { Maze }
 import ./plan_text { Line, Reader }
 
@@ -17,16 +17,18 @@ const cell_lines = 2
 
 // Lines and columns are those of the text that was given, and count from 1.
 pub type Misdrawn =
-  | bad_shape
+  | blank
   | too_large
+  | stops_after(line: Int)
   | uneven(line: Int, first_line: Int)
   | unexpected(line: Int, column: Int)
 
 pub Misdrawn is Shown {
   fn text(self) -> LogLine {
     match self {
-      :bad_shape => "a plan of W by H cells needs 2H + 1 lines of 3W + 1 characters"
+      :blank => "a plan of W by H cells needs 2H + 1 lines of 3W + 1 characters"
       :too_large => garden.size_rule
+      :stops_after(line) => "it stops too soon, after line {line}"
       :uneven(line, first_line) => "line {line} isn't the same length as line {first_line}"
       :unexpected(line, column) => "line {line}, column {column}: expected a grid of +, -- and |"
     }
@@ -60,85 +62,100 @@ pub fn end_at_gate(edit text: Text) {
   text.push('\n')
 }
 
-// Ignores an indent, blanks at the ends of lines, and extra blank lines.
+// Ignores an indent, blanks at the ends of lines, and extra blank lines. A text that's misdrawn is
+// refused at the first place where it can no longer become a plan.
 pub fn read(plan: [u8]) -> Maze {
   claim never panics
 
   var reader = Reader(plan)
+  if reader.is_done() { fail Misdrawn.blank }
   line_count = reader.line_count()
   first = reader.next()
   garden = measure(first, line_count)
   var gates = List.filled(garden.place_count(), false)
   var openings = List.filled(2 * garden.cell_count(), false)
-  for row in 0..line_count {
-    line = if row == 0 { first } else { reader.next() }
-    scan_line(line, row, garden, edit gates, edit openings)
+  last_row = garden.height * cell_lines
+  var line = first, row = 0
+  loop {
+    invariant 0 <= row <= plan.size - reader.rest.size
+    decreases reader.rest.size
+
+    check_marks(line, row % cell_lines == 0, garden.width)
     if line.marks.size > first.marks.size { fail Misdrawn.uneven(line.number, first.number) }
+    if row <= last_row {
+      open_gaps(line.marks, row, garden, edit gates, edit openings)
+    }
+
+    if reader.is_done() { break }
+    line = reader.next()
+    row += 1
   }
+
+  // A row of cells past the last one has no posts to close it.
+  if row != last_row { fail Misdrawn.stops_after(line.number) }
 
   // The walls are judged without the gates, so no gate can change the verdict.
   Maze.build(garden, wall => openings[garden.position(wall)]).with_gates(gates)
 }
 
+// The garden that a text has if it's well drawn. A last row that isn't finished doesn't count.
 fn measure(first_line: Line, line_count: Size) -> Garden {
-  claim if succeeds { line_count == result.height * cell_lines + 1 }
+  marks = first_line.marks
+  width = max((marks.size - 1).ceil_div(cell_columns), 1)
 
-  // The first line gives the width, so each of its bytes has to be a column.
-  if first_line.marks.find_where(byte => byte >= 0x80) is some(at) {
-    fail unexpected_at(first_line, if at % cell_columns == 2 { at - 1 } else { at })
-  }
+  // A line such as a heading says nothing of the width, so its fault comes before the size.
+  gives_width = marks.size == width * cell_columns + 1 and marks.is_ascii() and marks.has('+')
+  if not gives_width { check_marks(first_line, true, width) }
 
-  width = cells_in(first_line.marks.size, cell_columns)
-  height = cells_in(line_count, cell_lines)
+  height = max((line_count - 1) / cell_lines, 1)
   Garden.sized(width, height) else fail Misdrawn.too_large
 }
 
-// The number of cells in a span of columns or lines, which starts and ends with a post.
-fn cells_in(span: Size, step: Size) -> Size {
-  if span <= step or span % step != 1 { fail Misdrawn.bad_shape }
-  span / step
-}
-
-// Marks the line's gates and openings, and fails at its first wrong column. A short line is read as
-// if it still had its trailing blanks, so a line of cells has an east gate, and a line of posts
-// lacks a post.
-fn scan_line(line: Line, row: Size, garden: Garden, edit gates: [Bool], edit openings: [Bool]) {
-  require row <= garden.height * cell_lines
-  require gates.size == garden.place_count(), openings.size == 2 * garden.cell_count()
-
-  is_outer = row == 0 or row == garden.height * cell_lines
-  has_posts = row % cell_lines == 0
-  y = row / cell_lines
-  for x in 0..=garden.width {
+// Fails at the line's first wrong column. A short line is read as if it still had its trailing
+// blanks, so a line of cells has an east gate, and a line of posts lacks a post.
+fn check_marks(line: Line, has_posts: Bool, width: Size) {
+  for x in 0..=width {
     at = x * cell_columns
-    is_last = x == garden.width
     mark = byte_at(line.marks, at)
     fits = if has_posts { mark == '+' } else { mark is '|' | ' ' }
     if not fits { fail unexpected_at(line, at) }
-    if x > 0 and not is_last {
-      if not has_posts {
-        openings[garden.position(Wall { x, y, side: :west })] = mark == ' '
-      }
-    } else if mark == ' ' {
-      gates[garden.place(if is_last { :east } else { :west }, y)] = true
-    }
-
-    if is_last { break }
+    if x == width { break }
 
     (left, right) = (byte_at(line.marks, at + 1), byte_at(line.marks, at + 2))
     if has_posts and left == '-' and right == '-' { continue }
     if left != ' ' or right != ' ' { fail unexpected_at(line, at + 1) }
-    if is_outer {
-      gates[garden.place(if row == 0 { :north } else { :south }, x)] = true
-    } else if has_posts {
-      openings[garden.position(Wall { x, y, side: :north })] = true
+  }
+}
+
+// Records the gates and openings of a line that has been checked.
+fn open_gaps(marks: [u8], row: Size, garden: Garden, edit gates: [Bool], edit openings: [Bool]) {
+  require row <= garden.height * cell_lines
+  require gates.size == garden.place_count(), openings.size == 2 * garden.cell_count()
+
+  y = row / cell_lines
+  if row % cell_lines == 1 {
+    if is_gap(marks, 0) { gates[garden.place(:west, y)] = true }
+    if is_gap(marks, garden.width * cell_columns) { gates[garden.place(:east, y)] = true }
+    for x in 1..garden.width {
+      openings[garden.position(Wall { x, y, side: :west })] = is_gap(marks, x * cell_columns)
+    }
+  } else if y == 0 or y == garden.height {
+    border: Border = if y == 0 { :north } else { :south }
+    for x in 0..garden.width {
+      if is_gap(marks, x * cell_columns + 1) { gates[garden.place(border, x)] = true }
+    }
+  } else {
+    for x in 0..garden.width {
+      openings[garden.position(Wall { x, y, side: :north })] = is_gap(marks, x * cell_columns + 1)
     }
   }
 }
 
+fn is_gap(line: [u8], column: Size) -> Bool { byte_at(line, column) == ' ' }
+
 // `at` counts the line's marks from 0.
-fn unexpected_at(line: Line, at: Size) -> Misdrawn {
+fn unexpected_at(line: Line, at: Int) -> Misdrawn {
   :unexpected(line.number, line.indent_size + at + 1)
 }
 
-fn byte_at(line: [u8], column: Size) -> u8 { line.get(column) else ' ' }
+fn byte_at(line: [u8], column: Int) -> u8 { line.get(column) else ' ' }

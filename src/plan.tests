@@ -80,7 +80,11 @@ test "line endings and trailing blanks don't matter" {
 }
 
 test "a misdrawn plan is refused, with the place" {
-  expect read(each("", "+", "+--+", "+\n|\n+", "+-+\n| |\n+-+", "+--+\n|  |")) fails :bad_shape
+  expect read("") fails :blank
+  expect read(each("+", "+\n|\n+", "+--\n|\n+--")) fails :unexpected(1, 4)
+  expect read("+-+\n| |\n+-+") fails :unexpected(1, 2)
+  expect read("+--+") fails :stops_after(1)
+  expect read("+--+\n|  |") fails :stops_after(2)
   expect read("+--+\n|  |\n+--+--+") fails :uneven(3, 1)
   expect read("+--+\n|--|\n+--+") fails :unexpected(2, 2)
   expect read("+--+\n|  +\n+--+") fails :unexpected(2, 4)
@@ -89,7 +93,7 @@ test "a misdrawn plan is refused, with the place" {
   expect read(" --+\n|  |\n+--+") fails :unexpected(1, 1)
   expect read("   +\n|  |\n+--+") fails Misindented { line: 2 }
   expect read("+--+--+\n|     |\n+--+") fails :unexpected(3, 7)
-  expect read("+--+\n|  |\n\n|  |\n+--+") fails :unexpected(3, 1)
+  expect read("+--+\n|  |\n\n|  |\n+--+") fails :unexpected(4, 1)
 }
 
 test "a gap in the outer hedge is a gate" {
@@ -201,10 +205,8 @@ test "a wrong character is reported where it is" (
     for wrong in [" ", "x", "\u{ad}", "│"] {
       lines[row] = line[..column] + wrong + line[column + 1..]
 
-      // A blank in place of a bar is a loop or a gate, and at the end of line 1 it changes the
-      // width.
-      ends_first_line = row == 0 and column == line.size - 1
-      if wrong == " " and (line[column] is ' ' | '|' or ends_first_line) { continue }
+      // A blank in place of a bar is a loop or a gate.
+      if wrong == " " and line[column] is ' ' | '|' { continue }
 
       expect fault_in(lines.join("\n")) == fault_at(row, column)
     }
@@ -216,7 +218,7 @@ test "blank lines may come before a plan and between its lines" {
   plan = each(sample, gated_sample)
   expect read(blank + plan) == read(plan)
   expect read(plan.replace("\n", "\n" + blank)) == read(plan)
-  expect read(blank) fails :bad_shape
+  expect read(blank) fails :blank
 }
 
 test "blank lines between two lines of posts are one empty line of cells" {
@@ -231,9 +233,9 @@ test "blank lines between two lines of posts are one empty line of cells" {
 
 test "blank lines count in a message" {
   expect read("\n\n+--+\n\n|--|\n\n+--+") fails :unexpected(5, 2)
-  expect read("\n\n+--+\n\n+  |\n\n+--+") fails :unexpected(5, 1)
+  expect read("\n\n+--+\n\n+  |\n\n+--+") fails :unexpected(5, 4)
   expect read("\n\n+--+\n\n|  |\n\n|  +") fails :unexpected(7, 1)
-  expect read("\n\n+--+\n\n\n\n|--+") fails :unexpected(7, 1)
+  expect read("\n\n+--+\n\n\n\n|--+") fails :unexpected(7, 2)
   expect read("\n\n+-\u{ad}+\n\n|  |\n\n+--+") fails :unexpected(3, 2)
   expect read("\n\n+--+\n\n|   |\n\n+--+") fails :uneven(5, 3)
 }
@@ -251,8 +253,8 @@ test "a line that doesn't begin with the very same indent is refused" {
   other = each("", " ", "\t", "  ", "\t ", "         ", "> \t")
   expect read("\n \t+--+\n\n{other}|  |\n \t+--+") fails Misindented { line: 4 }
 
-  // The message about the number of lines wouldn't say what to mend.
-  expect read("  +--+\n  |  |\n  +--+\nThanks") fails Misindented { line: 4 }
+  // A sign-off is named for its indent, before any fault above it.
+  expect read("  +--+\n  |{each("  ", "xx")}|\n  +--+\nThanks") fails Misindented { line: 4 }
 }
 
 test "the indent counts in a message, and any more of it is a fault" {
@@ -260,7 +262,7 @@ test "the indent counts in a message, and any more of it is a fault" {
   expect read("\t +--+\n\t \t|  |\n\t +--+") fails :unexpected(2, 3)
   expect read("+--+\n    |  |\n    +--+") fails :uneven(2, 1)
   expect read("\t  --+\n\t |  |\n\t +--+") fails :unexpected(1, 3)
-  expect read("\u{c}+--+\n\u{c}|  |\n\u{c}+--+") fails :bad_shape
+  expect read("\u{c}+--+\n\u{c}|  |\n\u{c}+--+") fails :unexpected(1, 1)
   expect read("  >> +--+\n  >> |  |\n  >> +--+") fails :unexpected(1, 3)
 }
 

@@ -23,7 +23,7 @@ pub data Line {
 
 // Goes down the lines of a plan.
 pub type Reader {
-  rest: [u8],
+  pub readonly rest: [u8],
   indent: [u8] = [],
   breaks_passed: Size = 0,
   are_posts_due: Bool = true,
@@ -50,25 +50,48 @@ fn indent_of(text: [u8]) -> [u8] {
   blanks[..size]
 }
 
-// Fails at the first line that's Misindented.
+pub fn Reader.is_done(self) -> Bool { @rest.is_empty() }
+
+// The number of lines to judge a plan's size by. It's exact for a text that's well drawn. Fails at
+// the first line that's Misindented.
 pub fn Reader.line_count(take self) -> Size {
   var count = 0
-  while not @rest.is_empty() {
-    _ = @next()
+  while not @is_done() {
+    is_after_blank = @skip_blank_lines()
+    marks = @next_drawn().marks
+    if is_after_blank and is_out_of_turn(marks, count % 2 == 0) { count += 1 }
     count += 1
   }
 
   count
 }
 
-// A text with no plan in it gives an empty line.
-pub fn Reader.next(edit self) -> Line {
-  stands_for_a_line = @skip_blank_lines() and @is_out_of_turn()
-  @are_posts_due = not @are_posts_due
-  if stands_for_a_line {
-    return Line { number: @breaks_passed, indent_size: 0, marks: [] }
+// Whether a line plainly has cells where posts are due, or the other way round. One with marks of
+// both kinds hasn't, so that a wrong mark doesn't make a plan too large.
+fn is_out_of_turn(marks: [u8], are_posts_due: Bool) -> Bool {
+  if are_posts_due {
+    not marks.has('+') and marks.has('|')
+  } else {
+    marks.starts_with("+") and not marks.has('|')
   }
+}
 
+// The lines have posts and cells by turns. Where cells are due after a blank line, either kind may
+// come, and only a line of posts can start with a `+`.
+pub fn Reader.next(edit self) -> Line {
+  claim if succeeds and not (old self).is_done() { @rest.size < (old @rest).size }
+
+  is_empty_row = @skip_blank_lines() and not @are_posts_due and @rest.get(@indent.size) == '+'
+  @are_posts_due = not @are_posts_due
+  if is_empty_row {
+    Line { number: @breaks_passed, indent_size: 0, marks: [] }
+  } else {
+    @next_drawn()
+  }
+}
+
+// Takes the line that starts here.
+fn Reader.next_drawn(edit self) -> Line {
   (line, rest) = @rest.cut('\n')
   number = @breaks_passed + 1
   @rest = rest else []
@@ -90,20 +113,4 @@ fn Reader.skip_blank_lines(edit self) -> Bool {
 
   @rest = @rest[line_start..]
   line_start > 0
-}
-
-// Whether the next line has cells where posts are due, or the other way round. It goes by most of
-// the line's marks, so that a wrong one is still reported where it is.
-fn Reader.is_out_of_turn(self) -> Bool {
-  var post_marks = 0, cell_marks = 0
-  for byte in @rest {
-    match byte {
-      '\n' => break
-      '+' | '-' => post_marks += 1
-      '|' => cell_marks += 1
-      else => {}
-    }
-  }
-
-  if @are_posts_due { cell_marks > post_marks } else { post_marks > cell_marks }
 }
