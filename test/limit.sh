@@ -33,6 +33,16 @@ refused() {
   done
 }
 
+# Takes a sed script that makes a slip in the file `plan`, and what the refusal has to say.
+slipped() {
+  status=0
+  sed "$1" plan | timeout 20 "$PROGRAM" encode > output 2> message || status=$?
+  if [ "$status" -ne 1 ] || [ -s output ] || ! grep -q "$2" message; then
+    echo "after $1, expected $2: exit $status, $(cat message)"
+    exit 1
+  fi
+}
+
 # Takes a width, a height and the inscription's checksum, from before there was a limit.
 accepted() {
   "$PROGRAM" grow "$1" "$2" --seed 1 > plan
@@ -47,6 +57,23 @@ refused 2001 2000
 refused 1 4000001
 refused 4000001 1
 refused 1 4000001 pasted
+
+# The size is reported before a fault in the drawing.
+comb 2001 2000 > plan
+slipped '1s/-/x/' 4,000,000
+slipped '5s/.*//' 4,000,000
+slipped '$a Thanks' 4,000,000
+
+# One slip doesn't make a plan at the limit too large.
+comb 1 4000000 > plan
+slipped '1i My maze' 'line 1, column 1:'
+slipped '1s/^/My maze\n\n/' 'line 1, column 1:'
+slipped '$a Thanks' 'line 8000002, column 1:'
+slipped '$d' 'after line 8000000$'
+comb 2000 2000 | sed G > plan
+slipped '1s/-/--/' 'line 1, column 4:'
+slipped '7999s/^|/+/' 'line 7999, column 4:'
+slipped '7999y/ /-/' 'line 7999, column 2:'
 
 accepted 1 4000000 "321908010 9"
 accepted 4000000 1 "2413574587 9"
