@@ -30,7 +30,7 @@ of 4.
 
 A maze may have gates in its outer hedge, any number from none to all. `--gates` names each by its
 side, N, E, S or W, and its cell's number along that side, counting from 1 at the west or the north.
-Several lists mean what they would if joined by commas, so `--gates N1 --gates E4` is `--gates N1,E4`.
+Several lists mean what they would if joined by commas, so `--gates N1 --gates E4` opens both.
 
     $ tmp/gatepost grow 6 4 --seed 1 --gates N1,E4 | tee tmp/plan
     +  +--+--+--+--+--+
@@ -73,24 +73,42 @@ a space. Any other character outside ASCII is refused. A pasted plan may also ha
   refused by its number. Quoting marks such as `>` are refused too.
 
 A misdrawn plan is refused at the first place, reading from the top, at which the text can no longer
-become a well-drawn plan. A fault in the two columns between posts is given at the first of them, and
-a line that's too long has no column. A text that stops too soon is named by its last line that isn't
-blank. A line that lacks the indent, and then a plan that's too large, are reported before any of
-those.
+become a well-drawn plan. A fault in the two columns between posts is given at the first of them,
+and a line that's too long has no column. A blank that doesn't belong, or a missing post, is given at
+its own column. A text that stops too soon is named by its last line that isn't blank. A line that
+lacks the indent, and then a plan that's too large, are reported before any of those.
 
 A message's line and column are those of the text that you gave, with its blank lines and its
 indent, and a tab is one column. A cell is named by its place in the garden.
 
 A row with no hedges across it and a gate at each end is drawn as an empty line, so blank lines
-between two lines of posts are read as such a row. If a double-spaced plan has lost a line of cells,
-it may be taken for a different maze.
+between two lines of posts are read as such a row.
 
 A garden can have at most 4,000,000 cells, its width times its height, whatever its shape. `grow`
 refuses a larger one with exit code 2, and the other commands with 1. A square garden near the limit
 is very slow to encode and decode, since the time grows as the fourth power of its side.
 
-There's no check letter, so a miscopied inscription can decode to a different maze. Decode what was
-carved, and compare it with the plan.
+## Before you carve
+
+**A damaged plan may be another maze.** Any damage that leaves the exact text of a good maze is
+accepted with no warning, and you get that maze's inscription or picture. For example,
+`grow 6 4 --seed 1 | head -7` encodes as AFCCZOZAPZY, a 6 by 3 maze with south gates. It can happen
+when:
+- The plan is cut short, or has lost its top row or its east column. It's then a smaller maze, with
+  gates where it was cut.
+- A line has lost its last `|`, which opens an east gate.
+- A line has lost its leading spaces, which closes a west gate, opens an east one and may move that
+  row's hedges.
+- A double-spaced plan has lost a line of cells, which leaves an open row with a gate at each end.
+- Two plans are in one file, and are read as one taller maze.
+
+So before carving, decode the inscription, and **check its size and its gates against the original,
+and not against the pasted copy.** A damaged copy will match its own inscription. Compare the inner
+hedges too, since slips that close one way and open another can leave a good maze with the same size
+and gates.
+
+There's no check letter, so a miscopied inscription can also decode to a different maze. Decode what
+was carved, and compare it with the original plan.
 
 ## How it works
 

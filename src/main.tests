@@ -367,6 +367,26 @@ test "after a blank line, a refusal names the first place that's wrong" with sce
   )
 }
 
+test "a damaged plan that's the exact text of another maze is still accepted" with scenarios {
+  with_tool(() => {
+    lines = sample.lines()
+    grown = ["1 --gates N1,S6", "2 --gates N1,S6", "2", "6", "7 --gates W2"].map(
+      options => run_command("grow 6 4 --seed {options}").stdout
+    )
+    for (damaged, letters) in [
+      (lines[..7].join("\n"), "AFCCZOZAPZY"),
+      (lines[2..].join("\n"), "AFCEXPRCJFP"),
+      (grown[2].lines().map(line => line[..16]).join("\n"), "AEDAKAWXUH"),
+      (sample.replace(lines[3], lines[3][..18]), "AFDAHHETZYD"),
+      (grown[4].lines().map(line => line.trim_start()).join("\n"), "AFDAGVLLUVE"),
+      ((grown[3].lines()[..1] + grown[3].lines()[2..]).join("\n\n"), "AFDBALFUJWCA"),
+      ("{grown[0]}\n{grown[1]}", "AFIDCPZNVOYQVHAFRZGCJNM"),
+    ] {
+      expect run_command("encode", input: damaged) == CommandResult { stdout: "{letters}\n" }
+    }
+  })
+}
+
 fn indented(text: Str, indent: Str) -> Text {
   text.lines().map(line => "{indent}{line}\n").join("")
 }
