@@ -6,6 +6,9 @@
   wrong at the next mark or at the line's end, since the line might have stopped there. For now it's
   the column of the wrong blank or of the missing post, which is the place to mend. The line is the
   same either way.
+- Should lines that are no part of a plan count toward its size? They do, since the size is judged
+  before the drawing. So a plan at the very limit, with two or more lines of sign-off, is told that
+  it's too large and not where they are. That bends rule 7.
 
 ## Rules that must always hold
 1. Within the limit of rule 7, my maze has just one inscription, and keeps it, with gates or
@@ -73,7 +76,7 @@
   character that isn't a letter or white space is reported first, wherever it is.
 - A plan's size is judged from its first line and its number of lines, without the indent or the
   extra blank lines, before its walls are checked. Its text is still read whole first, since it may
-  have any number of blanks. A last row that isn't finished doesn't count, but other lines that don't
-  belong do, such as two lines of sign-off. A first line gives no width, and is refused at its first
-  fault, unless it's 3W + 1 characters of ASCII with a `+` among them.
+  have any number of blanks. A last row that isn't finished doesn't count. A first line gives no
+  width, and is refused at its first fault, unless it's 3W + 1 characters of ASCII with a `+` among
+  them.
 - `grow` with no `--seed` grows a different maze each time.
