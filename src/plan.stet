@@ -74,25 +74,23 @@ pub fn read(plan: [u8]) -> Maze {
   garden = measure(first, line_count)
   var gates = List.filled(garden.place_count(), false)
   var openings = List.filled(2 * garden.cell_count(), false)
-  last_row = garden.height * cell_lines
-  var line = first, row = 0
-  loop {
-    invariant 0 <= row <= plan.size - reader.rest.size
-    decreases reader.rest.size
-
-    check_marks(line, row % cell_lines == 0, garden.width)
-    if line.marks.size > first.marks.size { fail Misdrawn.uneven(line.number, first.number) }
-    if row <= last_row {
-      open_gaps(line.marks, row, garden, edit gates, edit openings)
+  var line = first
+  for row in 0..=garden.height * cell_lines {
+    if row > 0 {
+      if reader.is_done() { fail Misdrawn.stops_after(line.number) }
+      line = reader.next()
     }
 
-    if reader.is_done() { break }
-    line = reader.next()
-    row += 1
+    check_line(line, garden.width, first.number)
+    open_gaps(line.marks, row, garden, edit gates, edit openings)
   }
 
-  // A row of cells past the last one has no posts to close it.
-  if row != last_row { fail Misdrawn.stops_after(line.number) }
+  // The garden has every row that's finished, so any more lines are wrong or stop too soon.
+  while not reader.is_done() {
+    line = reader.next()
+    check_line(line, garden.width, first.number)
+    if reader.is_done() { fail Misdrawn.stops_after(line.number) }
+  }
 
   // The walls are judged without the gates, so no gate can change the verdict.
   Maze.build(garden, wall => openings[garden.position(wall)]).with_gates(gates)
@@ -100,12 +98,16 @@ pub fn read(plan: [u8]) -> Maze {
 
 // The garden that a text has if it's well drawn. A last row that isn't finished doesn't count.
 fn measure(first_line: Line, line_count: Size) -> Garden {
+  claim if succeeds and line_count > cell_lines {
+    0 <= line_count - (result.height * cell_lines + 1) < cell_lines
+  }
+
   marks = first_line.marks
   width = max((marks.size - 1).ceil_div(cell_columns), 1)
 
   // A line such as a heading says nothing of the width, so its fault comes before the size.
   gives_width = marks.size == width * cell_columns + 1 and marks.is_ascii() and marks.has('+')
-  if not gives_width { check_marks(first_line, true, width) }
+  if not gives_width { check_line(first_line, width, first_line.number) }
 
   height = max((line_count - 1) / cell_lines, 1)
   Garden.sized(width, height) else fail Misdrawn.too_large
@@ -113,18 +115,20 @@ fn measure(first_line: Line, line_count: Size) -> Garden {
 
 // Fails at the line's first wrong column. A short line is read as if it still had its trailing
 // blanks, so a line of cells has an east gate, and a line of posts lacks a post.
-fn check_marks(line: Line, has_posts: Bool, width: Size) {
+fn check_line(line: Line, width: Size, first_number: Int) {
   for x in 0..=width {
     at = x * cell_columns
     mark = byte_at(line.marks, at)
-    fits = if has_posts { mark == '+' } else { mark is '|' | ' ' }
+    fits = if line.has_posts { mark == '+' } else { mark is '|' | ' ' }
     if not fits { fail unexpected_at(line, at) }
     if x == width { break }
 
     (left, right) = (byte_at(line.marks, at + 1), byte_at(line.marks, at + 2))
-    if has_posts and left == '-' and right == '-' { continue }
+    if line.has_posts and left == '-' and right == '-' { continue }
     if left != ' ' or right != ' ' { fail unexpected_at(line, at + 1) }
   }
+
+  if line.marks.size > width * cell_columns + 1 { fail Misdrawn.uneven(line.number, first_number) }
 }
 
 // Records the gates and openings of a line that has been checked.

@@ -18,12 +18,13 @@ pub Misindented is Shown {
 pub data Line {
   number: Int,  // In the text, counting from 1.
   indent_size: Size,
+  has_posts: Bool,  // Whether it should have, going by its turn.
   marks: [u8],
 }
 
 // Goes down the lines of a plan.
 pub type Reader {
-  pub readonly rest: [u8],
+  rest: [u8],
   indent: [u8] = [],
   breaks_passed: Size = 0,
   are_posts_due: Bool = true,
@@ -58,7 +59,7 @@ pub fn Reader.line_count(take self) -> Size {
   var count = 0
   while not @is_done() {
     is_after_blank = @skip_blank_lines()
-    marks = @next_drawn().marks
+    marks = @next_marks()
     if is_after_blank and is_out_of_turn(marks, count % 2 == 0) { count += 1 }
     count += 1
   }
@@ -79,25 +80,24 @@ fn is_out_of_turn(marks: [u8], are_posts_due: Bool) -> Bool {
 // The lines have posts and cells by turns. Where cells are due after a blank line, either kind may
 // come, and only a line of posts can start with a `+`.
 pub fn Reader.next(edit self) -> Line {
-  claim if succeeds and not (old self).is_done() { @rest.size < (old @rest).size }
-
-  is_empty_row = @skip_blank_lines() and not @are_posts_due and @rest.get(@indent.size) == '+'
-  @are_posts_due = not @are_posts_due
-  if is_empty_row {
-    Line { number: @breaks_passed, indent_size: 0, marks: [] }
-  } else {
-    @next_drawn()
+  has_posts = @are_posts_due
+  @are_posts_due = not has_posts
+  if @skip_blank_lines() and not has_posts and @rest.get(@indent.size) == '+' {
+    return Line { number: @breaks_passed, indent_size: 0, has_posts, marks: [] }
   }
+
+  number = @breaks_passed + 1
+  Line { number, indent_size: @indent.size, has_posts, marks: @next_marks() }
 }
 
-// Takes the line that starts here.
-fn Reader.next_drawn(edit self) -> Line {
+// Passes the line that starts here.
+fn Reader.next_marks(edit self) -> [u8] {
   (line, rest) = @rest.cut('\n')
   number = @breaks_passed + 1
   @rest = rest else []
   if rest is not none { @breaks_passed += 1 }
   marks = line.strip_prefix(@indent) else fail Misindented { line: number }
-  Line { number, indent_size: @indent.size, marks: marks.trim_end() }
+  marks.trim_end()
 }
 
 // Returns whether there were any.
