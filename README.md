@@ -63,30 +63,44 @@ letters to 315.
 `grow` prints it. The exit code is 1 if a plan or an inscription is refused, as for a loop or a
 sealed-off cell, and 2 for a wrong command line or a failure to read or write.
 
-Pasted text is fine. One byte-order mark at the very start is ignored, and a no-break space counts as
-a space. Any other character outside ASCII is refused. A pasted plan may also have:
+Pasted text is fine. In a plan or an inscription, one UTF-8 byte-order mark at the very start is
+ignored, and a no-break space counts as a space. Neither is ever printed, unless a message quotes a
+word of the command line that has one. Any other byte outside ASCII is refused. A pasted plan may
+also have:
 - CR LF endings, and blanks at the ends of its lines.
-- Any number of blank lines before it, between its lines or after it. A line with only white space
-  is blank.
+- Any number of blank lines before it, between its lines or after it. A blank line has only spaces,
+  tabs, form feeds and CRs. A row with no hedges across it and a gate at each end is drawn as an
+  empty line, so blank lines between two lines of posts are read as one such row.
 - An indent of any length, as the plans on this page do. That's the spaces and tabs before the first
   `+`. Every line that isn't blank has to begin with the very same ones, and one that doesn't is
-  refused by its number. Quoting marks such as `>` are refused too.
+  refused by its number. Any further spaces are part of the plan, as at a west gate. Quoting marks
+  such as `>` are refused.
 
 A misdrawn plan is refused at the first place, reading from the top, at which the text can no longer
 become a well-drawn plan. A fault in the two columns between posts is given at the first of them,
-and a line that's too long has no column. A blank that doesn't belong, or a missing post, is given at
-its own column. A text that stops too soon is named by its last line that isn't blank. A line that
-lacks the indent, and then a plan that's too large, are reported before any of those.
+and a line that's too long has no column. A blank that doesn't belong, or a missing post, is given
+at its own column. A blank line is never named, so where a line of posts is missing, the line of
+cells after it is. A text that stops too soon is named by its last line that isn't blank, and a
+wholly blank one is told what shape a plan has. A line that lacks the indent is reported before any
+other fault.
 
-A message's line and column are those of the text that you gave, with its blank lines and its
-indent, and a tab is one column. A cell is named by its place in the garden.
-
-A row with no hedges across it and a gate at each end is drawn as an empty line, so blank lines
-between two lines of posts are read as such a row.
+A message's line and column count from 1 in the text that you gave, with its blank lines and its
+indent. A tab or a no-break space is one column, and a leading byte-order mark is none. A cell is
+named by its place in the garden.
 
 A garden can have at most 4,000,000 cells, its width times its height, whatever its shape. `grow`
-refuses a larger one with exit code 2, and the other commands with 1. A square garden near the limit
-is very slow to encode and decode, since the time grows as the fourth power of its side.
+refuses a larger one with exit code 2, and the other commands with 1. The message gives the limit,
+and nothing goes to standard output. A square garden near the limit is very slow to encode and
+decode, since the time grows as the fourth power of its side.
+
+A plan's size is judged before its drawing, and lines that are no part of the plan count toward it.
+So a plan at the very limit with a long sign-off is called too large. The width comes from the first
+line, and the height from the number of lines, leaving out the indent, the extra blank lines and a
+last row that isn't finished. A first line that isn't 3W + 1 characters of ASCII with a `+` among
+them gives no width, so it's refused at its first fault instead.
+
+An inscription's size is judged from its header, whether or not enough letters follow. A header
+that's cut short has too few letters, unless a side's digits are already past the limit.
 
 ## Before you carve
 
@@ -107,8 +121,8 @@ and not against the pasted copy.** A damaged copy will match its own inscription
 hedges too, since slips that close one way and open another can leave a good maze with the same size
 and gates.
 
-There's no check letter, so a miscopied inscription can also decode to a different maze. Decode what
-was carved, and compare it with the original plan.
+The fewest letters come first, so there's no check letter, and a miscopied inscription can also
+decode to a different maze. Decode what was carved, and compare it with the original plan.
 
 ## How it works
 
