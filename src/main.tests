@@ -400,6 +400,7 @@ test "a common slip is refused with its place" with scenarios {
       (indented(sample, "> "), "line 1, column 1"),
       ("{sample}Thanks\n", "line 10, column 1"),
       ("+{sample[2..]}", "line 1, column 2"),
+      ("+--+--+\n|     |\n+--+\n", "line 3, column 7"),
       ((lines[..3] + lines[4..]).join("\n"), "line 4, column 1"),
       ((lines[..4] + lines[5..]).join("\n"), "line 5, column 1"),
     ] {
@@ -435,6 +436,10 @@ test "an indented plan is read" with scenarios {
     expect run_command("encode", input: lines.join("\n"))
       == CommandResult { stdout: "AFDBPKPVNYSW\n" }
 
+    // The first row is empty.
+    expect run_command("encode", input: "  +--+\n\n\n  +  +\n\n  |  |\n\n  +--+\n")
+      == CommandResult { stdout: "AABBS\n" }
+
     text = "{mark}_\n_ +--+--+\n\n  |     |\n\n _+--+  +\n\n_ |     |\n\n  +--+--+\n\n"
     expect run_command("draw", input: unbroken(text))
       == CommandResult { stdout: "╭───────╮\n│       │\n├───╴   │\n│       │\n╰───────╯\n" }
@@ -452,6 +457,10 @@ test "an indented plan's faults are found in the text, and its cells in the gard
       (
         "\n    +--+--+\n    |     |\n    +--+  +\n  |     |\n    +--+--+\n",
         "not a plan: line 5 doesn't begin with the same spaces and tabs as the plan's first line",
+      ),
+      (
+        "  +--+\n  |xx|\n  +--+\nThanks\n",
+        "not a plan: line 4 doesn't begin with the same spaces and tabs as the plan's first line",
       ),
       (
         "\n   +--+--+--+\n\n   |        |\n\n   +  +--+--+\n\n   |     |  |\n\n   +--+--+--+\n\n",

@@ -64,6 +64,10 @@ slipped '1s/-/x/' 4,000,000
 slipped '5s/.*//' 4,000,000
 slipped '$a Thanks' 4,000,000
 
+# Lines that are no part of a plan count toward its size.
+comb 2000 2000 > plan
+slipped '$a Thanks,\nAnn' 4,000,000
+
 # One slip doesn't make a plan at the limit too large.
 comb 1 4000000 > plan
 slipped '1i My maze' 'line 1, column 1:'
