@@ -67,8 +67,7 @@ fn with_limit(usage: cli.Error) -> cli.Error {
 fn main() -> u8 {
   output = run(cli.read<Command>("gatepost")) catch e {
     return match e {
-      plan.Misdrawn(reason) => io.report(1, "gatepost: not a plan: {reason}")
-      plan_text.Misindented(reason) => io.report(1, "gatepost: not a plan: {reason}")
+      plan_text.Misdrawn(reason) => io.report(1, "gatepost: not a plan: {reason}")
       maze.Flaw(reason) => io.report(1, "gatepost: not a maze: {reason}")
       alphabet.Illegible(reason) => io.report(1, "gatepost: not an inscription: {reason.message}")
       gate_names.Misnamed(reason) => cli.report(cli.invalid("gatepost", "--gates: {reason}"))

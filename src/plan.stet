@@ -9,31 +9,11 @@
 // This one has a gate in the north hedge, and one in the east.
 import ./garden { Border, Garden, Wall }
 import ./maze { Maze }
-import ./plan_text { Line, Reader }
+import ./plan_text { Line, Misdrawn, Reader }
 
 // The columns and lines from one post to the next.
 const cell_columns = 3
 const cell_lines = 2
-
-// Lines and columns are those of the text that was given, and count from 1.
-pub type Misdrawn =
-  | blank
-  | too_large
-  | stops_after(line: Int)
-  | uneven(line: Int, first_line: Int)
-  | unexpected(line: Int, column: Int)
-
-pub Misdrawn is Shown {
-  fn text(self) -> LogLine {
-    match self {
-      :blank => "a plan of W by H cells needs 2H + 1 lines of 3W + 1 characters"
-      :too_large => garden.size_rule
-      :stops_after(line) => "it stops too soon, after line {line}"
-      :uneven(line, first_line) => "line {line} isn't the same length as line {first_line}"
-      :unexpected(line, column) => "line {line}, column {column}: expected a grid of +, -- and |"
-    }
-  }
-}
 
 pub fn write(maze: Maze) -> Text {
   claim never panics
@@ -128,7 +108,9 @@ fn check_line(line: Line, width: Size, first_number: Int) {
     if left != ' ' or right != ' ' { fail unexpected_at(line, at + 1) }
   }
 
-  if line.marks.size > width * cell_columns + 1 { fail Misdrawn.uneven(line.number, first_number) }
+  if line.marks.size > width * cell_columns + 1 {
+    fail Misdrawn.too_long(line.number, first_number)
+  }
 }
 
 // Records the gates and openings of a line that has been checked.

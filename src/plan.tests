@@ -2,7 +2,6 @@ import random
 import ./garden { Border }
 import ./maze { Flaw }
 import ./nursery
-import ./plan_text { Misindented }
 import ./samples { SmallLength }
 
 const sample = """
@@ -85,13 +84,13 @@ test "a misdrawn plan is refused, with the place" {
   expect read("+-+\n| |\n+-+") fails :unexpected(1, 2)
   expect read("+--+") fails :stops_after(1)
   expect read("+--+\n|  |") fails :stops_after(2)
-  expect read("+--+\n|  |\n+--+--+") fails :uneven(3, 1)
+  expect read("+--+\n|  |\n+--+--+") fails :too_long(3, 1)
   expect read("+--+\n|--|\n+--+") fails :unexpected(2, 2)
   expect read("+--+\n|  +\n+--+") fails :unexpected(2, 4)
-  expect read("+--+\n|   |\n+--+") fails :uneven(2, 1)
+  expect read("+--+\n|   |\n+--+") fails :too_long(2, 1)
   expect read("+- +\n|  |\n+--+") fails :unexpected(1, 2)
   expect read(" --+\n|  |\n+--+") fails :unexpected(1, 1)
-  expect read("   +\n|  |\n+--+") fails Misindented { line: 2 }
+  expect read("   +\n|  |\n+--+") fails :misindented(2)
   expect read("+--+--+\n|     |\n+--+") fails :unexpected(3, 7)
   expect read("+--+\n|  |\n\n|  |\n+--+") fails :unexpected(4, 1)
 }
@@ -237,7 +236,7 @@ test "blank lines count in a message" {
   expect read("\n\n+--+\n\n|  |\n\n|  +") fails :unexpected(7, 1)
   expect read("\n\n+--+\n\n\n\n|--+") fails :unexpected(7, 2)
   expect read("\n\n+-\u{ad}+\n\n|  |\n\n+--+") fails :unexpected(3, 2)
-  expect read("\n\n+--+\n\n|   |\n\n+--+") fails :uneven(5, 3)
+  expect read("\n\n+--+\n\n|   |\n\n+--+") fails :too_long(5, 3)
 }
 
 test "an indent is no part of a plan" {
@@ -251,16 +250,16 @@ test "an indent is no part of a plan" {
 
 test "a line that doesn't begin with the very same indent is refused" {
   other = each("", " ", "\t", "  ", "\t ", "         ", "> \t")
-  expect read("\n \t+--+\n\n{other}|  |\n \t+--+") fails Misindented { line: 4 }
+  expect read("\n \t+--+\n\n{other}|  |\n \t+--+") fails :misindented(4)
 
   // A sign-off is named for its indent, before any fault above it.
-  expect read("  +--+\n  |{each("  ", "xx")}|\n  +--+\nThanks") fails Misindented { line: 4 }
+  expect read("  +--+\n  |{each("  ", "xx")}|\n  +--+\nThanks") fails :misindented(4)
 }
 
 test "the indent counts in a message, and any more of it is a fault" {
   expect read("\t +--+\n\t |  |\n\t  +--+") fails :unexpected(3, 3)
   expect read("\t +--+\n\t \t|  |\n\t +--+") fails :unexpected(2, 3)
-  expect read("+--+\n    |  |\n    +--+") fails :uneven(2, 1)
+  expect read("+--+\n    |  |\n    +--+") fails :too_long(2, 1)
   expect read("\t  --+\n\t |  |\n\t +--+") fails :unexpected(1, 3)
   expect read("\u{c}+--+\n\u{c}|  |\n\u{c}+--+") fails :unexpected(1, 1)
   expect read("  >> +--+\n  >> |  |\n  >> +--+") fails :unexpected(1, 3)
@@ -356,11 +355,6 @@ test "a wrong character in a pasted plan is reported where it is in the text" (
   }
 }
 
-fn misindented_line(plan: Str) -> Int? {
-  _ = read(plan) catch Misindented(fault) { return fault.line }
-  none
-}
-
 test "a line that lacks some of the indent is named" (
   width: NarrowLength,
   height: SmallLength,
@@ -373,6 +367,6 @@ test "a line that lacks some of the indent is named" (
     var lines = pasted.text.lines().map(line => "\t{line}")
     lines[number - 1] = lines[number - 1][1..]
     if lines[number - 1].is_blank() { continue }
-    expect misindented_line(lines.join("\n")) == number
+    expect read(lines.join("\n")) fails :misindented(number)
   }
 }

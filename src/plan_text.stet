@@ -2,15 +2,30 @@
 //
 // Blank lines can't all be dropped. A line of cells is empty if it has no hedges and a gate at each
 // end, and then it's told from an extra line by the lines of posts on both sides of it.
+import ./garden
 
 const indenting = ascii_set(" \t")
 
-// A line that isn't blank, and doesn't begin with the plan's indent.
-pub data Misindented { line: Int }
+// Why a text isn't a plan. Lines and columns are those of the text, and count from 1.
+pub type Misdrawn =
+  | blank
+  | misindented(line: Int)
+  | too_large
+  | stops_after(line: Int)
+  | too_long(line: Int, first_line: Int)
+  | unexpected(line: Int, column: Int)
 
-pub Misindented is Shown {
+pub Misdrawn is Shown {
   fn text(self) -> LogLine {
-    "line {@line} doesn't begin with the same spaces and tabs as the plan's first line"
+    match self {
+      :blank => "a plan of W by H cells needs 2H + 1 lines of 3W + 1 characters"
+      :misindented(line) =>
+        "line {line} doesn't begin with the same spaces and tabs as the plan's first line"
+      :too_large => garden.size_rule
+      :stops_after(line) => "it stops too soon, after line {line}"
+      :too_long(line, first_line) => "line {line} isn't the same length as line {first_line}"
+      :unexpected(line, column) => "line {line}, column {column}: expected a grid of +, -- and |"
+    }
   }
 }
 
@@ -54,7 +69,7 @@ fn indent_of(text: [u8]) -> [u8] {
 pub fn Reader.is_done(self) -> Bool { @rest.is_empty() }
 
 // The number of lines to judge a plan's size by. It's exact for a text that's well drawn. Fails at
-// the first line that's Misindented.
+// the first line that lacks the indent.
 pub fn Reader.line_count(take self) -> Size {
   var count = 0
   while not @is_done() {
@@ -96,7 +111,7 @@ fn Reader.next_marks(edit self) -> [u8] {
   number = @breaks_passed + 1
   @rest = rest else []
   if rest is not none { @breaks_passed += 1 }
-  marks = line.strip_prefix(@indent) else fail Misindented { line: number }
+  marks = line.strip_prefix(@indent) else fail Misdrawn.misindented(number)
   marks.trim_end()
 }
 
