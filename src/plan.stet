@@ -9,7 +9,7 @@
 // This one has a gate in the north hedge, and one in the east.
 import ./garden { Border, Garden, Wall }
 import ./maze { Maze }
-import ./plan_text { Line, Misdrawn, Reader }
+import ./plan_text { Line, Misdrawn, Reader, has_posts }
 
 // The columns and lines from one post to the next.
 const cell_columns = 3
@@ -47,30 +47,21 @@ pub fn end_at_gate(edit text: Text) {
 pub fn read(plan: [u8]) -> Maze {
   claim never panics
 
-  var reader = Reader(plan)
-  if reader.is_done() { fail Misdrawn.blank }
+  reader = Reader(plan)
   line_count = reader.line_count()
-  first = reader.next()
+  first = reader.first_line()
   garden = measure(first, line_count)
   var gates = List.filled(garden.place_count(), false)
   var openings = List.filled(2 * garden.cell_count(), false)
-  var line = first
-  for row in 0..=garden.height * cell_lines {
-    if row > 0 {
-      if reader.is_done() { fail Misdrawn.stops_after(line.number) }
-      line = reader.next()
-    }
-
-    check_line(line, garden.width, first.number)
-    open_gaps(line.marks, row, garden, edit gates, edit openings)
-  }
 
   // The garden has every row that's finished, so any more lines are wrong or stop too soon.
-  while not reader.is_done() {
-    line = reader.next()
+  last_index = garden.height * cell_lines
+  last = reader.each_line(line => {
     check_line(line, garden.width, first.number)
-    if reader.is_done() { fail Misdrawn.stops_after(line.number) }
-  }
+    if line.index <= last_index { open_gaps(line, garden, edit gates, edit openings) }
+  })
+
+  if last.index != last_index { fail Misdrawn.stops_after(last.number) }
 
   // The walls are judged without the gates, so no gate can change the verdict.
   Maze.build(garden, wall => openings[garden.position(wall)]).with_gates(gates)
@@ -99,12 +90,12 @@ fn check_line(line: Line, width: Size, first_number: Int) {
   for x in 0..=width {
     at = x * cell_columns
     mark = byte_at(line.marks, at)
-    fits = if line.has_posts { mark == '+' } else { mark is '|' | ' ' }
+    fits = if has_posts(line.index) { mark == '+' } else { mark is '|' | ' ' }
     if not fits { fail unexpected_at(line, at) }
     if x == width { break }
 
     (left, right) = (byte_at(line.marks, at + 1), byte_at(line.marks, at + 2))
-    if line.has_posts and left == '-' and right == '-' { continue }
+    if has_posts(line.index) and left == '-' and right == '-' { continue }
     if left != ' ' or right != ' ' { fail unexpected_at(line, at + 1) }
   }
 
@@ -114,12 +105,12 @@ fn check_line(line: Line, width: Size, first_number: Int) {
 }
 
 // Records the gates and openings of a line that has been checked.
-fn open_gaps(marks: [u8], row: Size, garden: Garden, edit gates: [Bool], edit openings: [Bool]) {
-  require row <= garden.height * cell_lines
+fn open_gaps(line: Line, garden: Garden, edit gates: [Bool], edit openings: [Bool]) {
+  require line.index <= garden.height * cell_lines
   require gates.size == garden.place_count(), openings.size == 2 * garden.cell_count()
 
-  y = row / cell_lines
-  if row % cell_lines == 1 {
+  (marks, y) = (line.marks, line.index / cell_lines)
+  if not has_posts(line.index) {
     if is_gap(marks, 0) { gates[garden.place(:west, y)] = true }
     if is_gap(marks, garden.width * cell_columns) { gates[garden.place(:east, y)] = true }
     for x in 1..garden.width {

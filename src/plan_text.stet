@@ -32,23 +32,45 @@ pub Misdrawn is Shown {
 // One of the plan's lines, without the indent or the blanks at its end.
 pub data Line {
   number: Int,  // In the text, counting from 1.
+  index: Size,  // In the plan, counting from 0.
   indent_size: Size,
-  has_posts: Bool,  // Whether it should have, going by its turn.
   marks: [u8],
 }
 
-// Goes down the lines of a plan.
-pub type Reader {
-  rest: [u8],
-  indent: [u8] = [],
-  breaks_passed: Size = 0,
-  are_posts_due: Bool = true,
+// Whether a plan's line should have posts, or else cells. They come by turns.
+pub fn has_posts(index: Size) -> Bool { index % 2 == 0 }
+
+// What a run of blank lines stands for: whether it's read as a line of the plan, and whether it's
+// counted as one in judging the size.
+//
+// The two have to agree in a well-drawn plan. They differ only before a line that will be refused,
+// where the reading has to find the first fault, and the count has to guess what was meant.
+table Blanks  | is_read: Bool | is_counted: Bool {
+  spacing     | false         | false
+  empty_row   | true          | true
+  mixed_marks | true          | false  // A wrong mark mustn't make a plan too large.
+  lost_posts  | false         | true
 }
+
+// Takes the marks that come after the blank lines, and the index of the line that's due.
+fn blanks_before(marks: [u8], index: Size) -> Blanks {
+  if has_posts(index) {
+    if not marks.has('+') and marks.has('|') { :lost_posts } else { :spacing }
+  } else if marks.starts_with("+") {
+    if marks.has('|') { :mixed_marks } else { :empty_row }
+  } else {
+    :spacing
+  }
+}
+
+// Goes down the lines of a plan. Each public method starts from the top.
+pub type Reader { rest: [u8], indent: [u8] = [], breaks_passed: Size = 0 }
   // Each line break was a byte of the text, so counting them can't overflow.
   claim @breaks_passed + @rest.size <= Size.largest()
 
 pub fn Reader.new(text: [u8]) -> Reader {
   var reader = Reader { rest: text.trim_end() }
+  if reader.rest.is_empty() { fail Misdrawn.blank }
   _ = reader.skip_blank_lines()
   Reader { ..reader, indent: indent_of(reader.rest) }
 }
@@ -66,57 +88,53 @@ fn indent_of(text: [u8]) -> [u8] {
   blanks[..size]
 }
 
-pub fn Reader.is_done(self) -> Bool { @rest.is_empty() }
+pub fn Reader.first_line(take self) -> Line { @next_line(0) }
 
 // The number of lines to judge a plan's size by. It's exact for a text that's well drawn. Fails at
 // the first line that lacks the indent.
 pub fn Reader.line_count(take self) -> Size {
-  var count = 0
-  while not @is_done() {
+  @walk(blanks => blanks.is_counted, _ => {}).index + 1
+}
+
+// Shows `visit` each of the plan's lines, and returns the last.
+pub fn Reader.each_line(take self, visit: fn(Line) fails Misdrawn) -> Line {
+  @walk(blanks => blanks.is_read, visit)
+}
+
+fn Reader.walk(edit self, is_line: fn(Blanks) -> Bool, visit: fn(Line) fails Misdrawn) -> Line {
+  var line = @next_line(0)
+  visit(line)
+  while not @rest.is_empty() {
+    // Each of the plan's lines is a line of the text, so the index can't overflow.
+    invariant @rest.is_empty() or line.index < @breaks_passed
+
     is_after_blank = @skip_blank_lines()
-    marks = @next_marks()
-    if is_after_blank and is_out_of_turn(marks, count % 2 == 0) { count += 1 }
-    count += 1
+    line = @next_line(line.index + 1)
+    if is_after_blank and is_line(blanks_before(line.marks, line.index)) {
+      visit(Line { ..line, number: line.number - 1, marks: [] })
+      line.index += 1
+    }
+
+    visit(line)
   }
 
-  count
-}
-
-// Whether a line plainly has cells where posts are due, or the other way round. One with marks of
-// both kinds hasn't, so that a wrong mark doesn't make a plan too large.
-fn is_out_of_turn(marks: [u8], are_posts_due: Bool) -> Bool {
-  if are_posts_due {
-    not marks.has('+') and marks.has('|')
-  } else {
-    marks.starts_with("+") and not marks.has('|')
-  }
-}
-
-// The lines have posts and cells by turns. Where cells are due after a blank line, either kind may
-// come, and only a line of posts can start with a `+`.
-pub fn Reader.next(edit self) -> Line {
-  has_posts = @are_posts_due
-  @are_posts_due = not has_posts
-  if @skip_blank_lines() and not has_posts and @rest.get(@indent.size) == '+' {
-    return Line { number: @breaks_passed, indent_size: 0, has_posts, marks: [] }
-  }
-
-  number = @breaks_passed + 1
-  Line { number, indent_size: @indent.size, has_posts, marks: @next_marks() }
+  line
 }
 
 // Passes the line that starts here.
-fn Reader.next_marks(edit self) -> [u8] {
+fn Reader.next_line(edit self, index: Size) -> Line {
   (line, rest) = @rest.cut('\n')
   number = @breaks_passed + 1
   @rest = rest else []
   if rest is not none { @breaks_passed += 1 }
   marks = line.strip_prefix(@indent) else fail Misdrawn.misindented(number)
-  marks.trim_end()
+  Line { number, index, indent_size: @indent.size, marks: marks.trim_end() }
 }
 
 // Returns whether there were any.
 fn Reader.skip_blank_lines(edit self) -> Bool {
+  claim @breaks_passed >= old @breaks_passed + Int(result)
+
   var line_start = 0
   for at, byte in @rest {
     if not byte.is_space() { break }
