@@ -50,7 +50,11 @@ pub fn read(plan: [u8]) -> Maze {
   reader = Reader(plan)
   line_count = reader.line_count()
   first = reader.first_line()
-  garden = measure(first, line_count)
+  width = width_of(first)
+
+  // A line such as a heading says nothing of the width, so its fault comes before the size.
+  if not gives_width(first) { check_line(first, width, first.number) }
+  garden = measure(width, line_count) else fail Misdrawn.too_large
   var gates = List.filled(garden.place_count(), false)
   var openings = List.filled(2 * garden.cell_count(), false)
 
@@ -67,21 +71,25 @@ pub fn read(plan: [u8]) -> Maze {
   Maze.build(garden, wall => openings[garden.position(wall)]).with_gates(gates)
 }
 
-// The garden that a text has if it's well drawn. A last row that isn't finished doesn't count.
-fn measure(first_line: Line, line_count: Size) -> Garden {
-  claim if succeeds and line_count > cell_lines {
-    0 <= line_count - (result.height * cell_lines + 1) < cell_lines
+// The least width that has room for a line's marks.
+fn width_of(line: Line) -> Size { max((line.marks.size - 1).ceil_div(cell_columns), 1) }
+
+// Whether a first line is near enough to a line of posts to judge the size by.
+fn gives_width(line: Line) -> Bool {
+  line.marks.size == line_size(width_of(line)) and line.marks.is_ascii() and line.marks.has('+')
+}
+
+fn line_size(width: Size) -> Size { width * cell_columns + 1 }
+
+// The garden that a text has if it's well drawn, or none if that's too large. A last row that isn't
+// finished doesn't count.
+fn measure(width: Size, line_count: Size) -> Garden? {
+  require width >= 1
+  claim if result is some(garden) and line_count > cell_lines {
+    0 <= line_count - (garden.height * cell_lines + 1) < cell_lines
   }
 
-  marks = first_line.marks
-  width = max((marks.size - 1).ceil_div(cell_columns), 1)
-
-  // A line such as a heading says nothing of the width, so its fault comes before the size.
-  gives_width = marks.size == width * cell_columns + 1 and marks.is_ascii() and marks.has('+')
-  if not gives_width { check_line(first_line, width, first_line.number) }
-
-  height = max((line_count - 1) / cell_lines, 1)
-  Garden.sized(width, height) else fail Misdrawn.too_large
+  Garden.sized(width, max((line_count - 1) / cell_lines, 1))
 }
 
 // Fails at the line's first wrong column. A short line is read as if it still had its trailing
@@ -99,9 +107,7 @@ fn check_line(line: Line, width: Size, first_number: Int) {
     if left != ' ' or right != ' ' { fail unexpected_at(line, at + 1) }
   }
 
-  if line.marks.size > width * cell_columns + 1 {
-    fail Misdrawn.too_long(line.number, first_number)
-  }
+  if line.marks.size > line_size(width) { fail Misdrawn.too_long(line.number, first_number) }
 }
 
 // Records the gates and openings of a line that has been checked.

@@ -59,11 +59,11 @@ test "a grown maze's plan reads back, and is refused with any one wall changed" 
   walls = samples.walls_of(maze.garden)
   if walls.is_empty() { return }
   wall = walls[Int(pick) % walls.size]
-  line_size = 3 * width + 2
-  post = 2 * wall.y * line_size + 3 * wall.x
+  line_bytes = 3 * width + 2
+  post = 2 * wall.y * line_bytes + 3 * wall.x
   match wall.side {
     :north => plan[post + 1..post + 3].fill(if maze.is_open(wall) { '-' } else { ' ' })
-    :west => plan[post + line_size] = if maze.is_open(wall) { '|' } else { ' ' }
+    :west => plan[post + line_bytes] = if maze.is_open(wall) { '|' } else { ' ' }
   }
 
   if maze.is_open(wall) {
