@@ -109,6 +109,9 @@ pub fn Garden.place(self, border: Border, along: Int) -> Size {
   }
 }
 
+// Whether each place is a gate, for an unbroken outer hedge.
+pub fn Garden.no_gates(self) -> List<Bool> { List.filled(@place_count(), false) }
+
 // Visits the walls in the order that they're inscribed: cell by cell, north and then west. The
 // outer hedge is left out.
 pub fn Garden.each_wall<E>(self, visit: fn(Wall) fails E) {

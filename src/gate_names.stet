@@ -21,7 +21,7 @@ pub fn read(garden: Garden, names: Str) -> List<Bool> {
   claim never panics
 
   if names.is_empty() { fail Misnamed.no_names }
-  var gates = List.filled(garden.place_count(), false)
+  var gates = garden.no_gates()
   for name in names.split(',') {
     place = place_named(garden, name)
     if gates[place] { fail Misnamed.repeated(name) }

@@ -34,15 +34,13 @@ fn read_input(file: cli.File?) -> List<u8> {
 // The plan's text is freed before any work on the maze begins.
 fn read_plan(file: cli.File?) -> Maze { plan.read(read_input(file)) }
 
-// The names are read first, so that a wrong one is refused at once.
 fn grow(garden: Garden, options: Grow) -> Maze {
-  gates = if options.gates.is_empty() {
-    List.filled(garden.place_count(), false)
-  } else {
-    gate_names.read(garden, options.gates.map(names => names.text()).join(","))
-  }
+  seed = options.seed else Random.below(Int.max_value())
+  if options.gates.is_empty() { return nursery.grow(garden, seed) }
 
-  nursery.grow(garden, options.seed else Random.below(Int.max_value())).with_gates(gates)
+  // The names are read first, so that a wrong one is refused at once.
+  gates = gate_names.read(garden, options.gates.map(names => names.text()).join(","))
+  nursery.grow(garden, seed).with_gates(gates)
 }
 
 // Returns what the command prints.

@@ -76,7 +76,7 @@ pub fn Maze.from_openings(garden: Garden, take openings: List<Bool>) -> Maze {
     }
   }
 
-  Maze { garden, openings, gates: List.filled(garden.place_count(), false) }
+  Maze { garden, openings, gates: garden.no_gates() }
 }
 
 // Builds a maze by asking about each wall once, in the order of `Garden.each_wall`. Fails with a

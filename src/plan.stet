@@ -55,7 +55,7 @@ pub fn read(plan: [u8]) -> Maze {
   // A line such as a heading says nothing of the width, so its fault comes before the size.
   if not gives_width(first) { check_line(first, width, first.number) }
   garden = measure(width, line_count) else fail Misdrawn.too_large
-  var gates = List.filled(garden.place_count(), false)
+  var gates = garden.no_gates()
   var openings = List.filled(2 * garden.cell_count(), false)
 
   // The garden has every row that's finished, so any more lines are wrong or stop too soon.

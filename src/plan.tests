@@ -115,7 +115,7 @@ test "a plan with gates reads back" (width: SmallLength, height: SmallLength, se
 // The plan of the maze that's found, with its gates closed, or else the refusal.
 fn verdict_on(lines: [List<u8>]) -> Text {
   found = read(lines.join("\n".bytes)) catch e { return "{e}" }
-  write(found.with_gates(List.filled(found.gates.size, false)))
+  write(found.with_gates(found.garden.no_gates()))
 }
 
 test "opening gates never changes whether a plan is accepted, or why it isn't" (

@@ -32,7 +32,7 @@ pub fn all_mazes(garden: Garden) -> List<Maze> {
 
 // Opens the gates at these borders, and this far along them.
 pub fn with_gates_at(maze: Maze, spots: [(Border, Int)]) -> Maze {
-  var gates = List.filled(maze.garden.place_count(), false)
+  var gates = maze.garden.no_gates()
   for (border, along) in spots { gates[maze.garden.place(border, along)] = true }
   maze.with_gates(gates)
 }
