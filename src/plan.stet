@@ -8,6 +8,7 @@
 //
 // This one has a gate in the north hedge, and one in the east.
 import ./garden { Border, Garden, Wall }
+import ./layout { Layout }
 import ./maze { Maze }
 import ./plan_text { Line, Misdrawn, Reader, has_posts }
 
@@ -55,20 +56,17 @@ pub fn read(plan: [u8]) -> Maze {
   // A line such as a heading says nothing of the width, so its fault comes before the size.
   if not gives_width(first) { check_line(first, width, first.number) }
   garden = measure(width, line_count) else fail Misdrawn.too_large
-  var gates = garden.no_gates()
-  var openings = List.filled(2 * garden.cell_count(), false)
+  var gaps = Gaps(garden)
 
   // The garden has every row that's finished, so any more lines are wrong or stop too soon.
   last_index = garden.height * cell_lines
   last = reader.each_line(line => {
     check_line(line, garden.width, first.number)
-    if line.index <= last_index { open_gaps(line, garden, edit gates, edit openings) }
+    if line.index <= last_index { gaps.record(line) }
   })
 
   if last.index != last_index { fail Misdrawn.stops_after(last.number) }
-
-  // The walls are judged without the gates, so no gate can change the verdict.
-  Maze.build(garden, wall => openings[garden.position(wall)]).with_gates(gates)
+  gaps.into_maze()
 }
 
 // The least width that has room for a line's marks.
@@ -110,28 +108,41 @@ fn check_line(line: Line, width: Size, first_number: Int) {
   if line.marks.size > line_size(width) { fail Misdrawn.too_long(line.number, first_number) }
 }
 
-// Records the gates and openings of a line that has been checked.
-fn open_gaps(line: Line, garden: Garden, edit gates: [Bool], edit openings: [Bool]) {
-  require line.index <= garden.height * cell_lines
-  require gates.size == garden.place_count(), openings.size == 2 * garden.cell_count()
+// The gates and openings in the lines that have been read so far.
+type Gaps { garden: Garden, gates: List<Bool>, openings: List<Bool> }
+  claim @gates.size == @garden.place_count()
+  claim Layout { garden: @garden, openings: @openings }.is_complete()
 
-  (marks, y) = (line.marks, line.index / cell_lines)
+fn Gaps.new(garden: Garden) -> Gaps {
+  Gaps { garden, gates: garden.no_gates(), openings: List.filled(2 * garden.cell_count(), false) }
+}
+
+// Takes a line that has been checked.
+fn Gaps.record(edit self, line: Line) {
+  require line.index <= @garden.height * cell_lines
+
+  (garden, marks, y) = (@garden, line.marks, line.index / cell_lines)
   if not has_posts(line.index) {
-    if is_gap(marks, 0) { gates[garden.place(:west, y)] = true }
-    if is_gap(marks, garden.width * cell_columns) { gates[garden.place(:east, y)] = true }
+    if is_gap(marks, 0) { @gates[garden.place(:west, y)] = true }
+    if is_gap(marks, garden.width * cell_columns) { @gates[garden.place(:east, y)] = true }
     for x in 1..garden.width {
-      openings[garden.position(Wall { x, y, side: :west })] = is_gap(marks, x * cell_columns)
+      @openings[garden.position(Wall { x, y, side: :west })] = is_gap(marks, x * cell_columns)
     }
   } else if y == 0 or y == garden.height {
     border: Border = if y == 0 { :north } else { :south }
     for x in 0..garden.width {
-      if is_gap(marks, x * cell_columns + 1) { gates[garden.place(border, x)] = true }
+      if is_gap(marks, x * cell_columns + 1) { @gates[garden.place(border, x)] = true }
     }
   } else {
     for x in 0..garden.width {
-      openings[garden.position(Wall { x, y, side: :north })] = is_gap(marks, x * cell_columns + 1)
+      @openings[garden.position(Wall { x, y, side: :north })] = is_gap(marks, x * cell_columns + 1)
     }
   }
+}
+
+// The walls are judged without the gates, so no gate can change the verdict.
+fn Gaps.into_maze(take self) -> Maze {
+  Maze.from_openings(@garden, take @openings).with_gates(take @gates)
 }
 
 fn is_gap(line: [u8], column: Size) -> Bool { byte_at(line, column) == ' ' }
