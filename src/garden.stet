@@ -126,6 +126,15 @@ pub fn Garden.each_wall<E>(self, visit: fn(Wall) fails E) {
 // Swaps rows with columns.
 pub fn Garden.transposed(self) -> Garden { Garden { width: @height, height: @width } }
 
+// Renumbers this garden's gates for the transposed one. The west and east borders become the north
+// and south ones, whose places come first, and each keeps its order.
+pub fn Garden.transposed_gates(self, gates: [Bool]) -> List<Bool> {
+  require gates.size == @place_count()
+
+  first_west = @place(:west, 0)
+  gates[first_west..] + gates[..first_west]
+}
+
 pub fn Wall.transposed(self) -> Wall {
   Wall { x: @y, y: @x, side: if @side == :north { :west } else { :north } }
 }

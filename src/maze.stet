@@ -151,6 +151,5 @@ pub fn Maze.transposed(self) -> Maze {
   }
 
   proof layout.transposed_maze_is_maze(@layout())
-  first_west = @garden.place(:west, 0)
-  Maze { garden, openings, gates: @gates[first_west..] + @gates[..first_west] }
+  Maze { garden, openings, gates: @garden.transposed_gates(@gates) }
 }
