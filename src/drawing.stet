@@ -1,6 +1,6 @@
 // Draws a maze with unbroken lines, which are easier to follow than a plan's.
 import ./maze { Maze }
-import ./plan
+import ./printing
 
 // Indexed by the hedges that meet at a post: 1 for north, 2 for east, 4 for south and 8 for west.
 const junctions = "·╵╶╰╷│╭├╴╯─┴╮┤┬┼".char_list()
@@ -23,7 +23,7 @@ pub fn draw(maze: Maze) -> Text {
       picture.add(if maze.runs_south(x, y) { "│   " } else { "    " })
     }
 
-    if maze.has_gate(:east, y) { plan.end_at_gate(edit picture) } else { picture.add("│\n") }
+    if maze.has_gate(:east, y) { printing.end_at_gate(edit picture) } else { picture.add("│\n") }
   }
 
   picture

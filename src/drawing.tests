@@ -1,3 +1,4 @@
+import ./plan
 import ./samples
 
 test "hedges join up at their posts" {

@@ -11,6 +11,7 @@ import ./garden { Border, Garden, Wall }
 import ./layout { Layout }
 import ./maze { Maze }
 import ./plan_text { Line, Misdrawn, Reader, has_posts }
+import ./printing
 
 // The columns and lines from one post to the next.
 const cell_columns = 3
@@ -31,16 +32,10 @@ pub fn write(maze: Maze) -> Text {
       plan.add(if maze.runs_south(x, y) { "|  " } else { "   " })
     }
 
-    if maze.has_gate(:east, y) { end_at_gate(edit plan) } else { plan.add("|\n") }
+    if maze.has_gate(:east, y) { printing.end_at_gate(edit plan) } else { plan.add("|\n") }
   }
 
   plan
-}
-
-// Ends a line without the blanks that an east gate leaves.
-pub fn end_at_gate(edit text: Text) {
-  while text.bytes.last() == ' ' { _ = text.pop() }
-  text.push('\n')
 }
 
 // Ignores an indent, blanks at the ends of lines, and extra blank lines. A text that's misdrawn is
