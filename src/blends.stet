@@ -12,10 +12,10 @@
 part proofs/blends
 
 import parallel
-import ./blocks { Slots }
 import ./elimination { Conductances }
 import ./garden { Garden }
 import ./schedule { Radix }
+import ./tiling { Slots }
 
 // Less memory than this isn't worth saving, so it's the least that a segment's blends take, and the
 // least that's spent on each level of snapshots.
@@ -28,7 +28,7 @@ pub data Pacing { laps: Size where 1 <= it <= small_bytes, radix: Radix }
 pub fn Pacing.suited_to(garden: Garden, slots: Slots) -> Pacing {
   claim never panics
 
-  lap_bytes = 8 * slots * blocks.vector_size(slots)
+  lap_bytes = 8 * slots * tiling.vector_size(slots)
   laps = small_bytes.ceil_div(lap_bytes)
   segments = garden.cell_count().ceil_div(laps * slots)
 
@@ -82,16 +82,16 @@ pub type Blends {
   claim @store.is_ready(@index, @radix)
 
 pub fn Blends.suited_to(garden: Garden) -> Blends {
-  require garden.width < blocks.max_slots
+  require garden.width < tiling.max_slots
   claim result.is_replayed(garden) and result.current.start == 1
   claim never panics
 
-  slots = blocks.slots_for(garden.width)
+  slots = tiling.slots_for(garden.width)
   Blends.new(garden, slots, Pacing.suited_to(garden, slots))
 }
 
 fn Blends.new(garden: Garden, slots: Slots, pacing: Pacing) -> Blends {
-  require garden.width < blocks.max_slots, slots == blocks.slots_for(garden.width)
+  require garden.width < tiling.max_slots, slots == tiling.slots_for(garden.width)
   claim result.is_for(garden) and result.index == 0
   claim never panics
 
@@ -314,7 +314,7 @@ fn Job.run(edit self, store: Store) {
 type Course {
   garden: Garden,
   slots: Slots,
-  segment_cells: Size where 1 < it <= small_bytes * blocks.max_slots,
+  segment_cells: Size where 1 < it <= small_bytes * tiling.max_slots,
 }
 
 fn Course.segment_count(self) -> Size { @garden.cell_count().ceil_div(@segment_cells) }
@@ -333,7 +333,7 @@ fn Course.blank_segment(self, segment: Size) -> Segment {
   claim never panics
 
   cells = (@garden.cell_count() - segment * @segment_cells).clamp(0, @segment_cells)
-  vector_size = blocks.vector_size(@slots)
+  vector_size = tiling.vector_size(@slots)
   Segment {
     start: 0,
     end: 0,

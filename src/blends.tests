@@ -1,7 +1,7 @@
 import ./plain
 
 fn check(garden: Garden, pacing: Pacing) {
-  (slots, expected) = ((garden.width + 1).round_up(blocks.band_rows), plain.blends(garden))
+  (slots, expected) = ((garden.width + 1).round_up(tiling.band_rows), plain.blends(garden))
   var found = List<plain.Blend>(), next_cell = 1
   var blends = Blends.new(garden, slots, pacing), has_more = true
   while has_more {

@@ -17,11 +17,11 @@ type Worker { strips: Strips, rows: Rows }
 type Rows { start: Size, end: Size, blocks: List<Block> }
 
 spec fn Rows.fits(self, slots: Slots) -> Bool {
-  @start <= @end <= @blocks.size and @blocks.size == blocks.strip_count(slots)
+  @start <= @end <= @blocks.size and @blocks.size == tiling.strip_count(slots)
 }
 
 spec fn Worker.fits(self, slots: Slots) -> Bool {
-  @strips.end <= blocks.strip_count(slots) and @rows.fits(slots)
+  @strips.end <= tiling.strip_count(slots) and @rows.fits(slots)
 }
 
 // The first job factors, and the others are the workers'.
@@ -47,7 +47,7 @@ pub fn take_snapshots(garden: Garden, slots: Slots, stops: [Size]) -> List<Condu
   claim result.size == stops.size and every snapshot in result { snapshot.slots == slots }
   claim never panics
 
-  if blocks.strip_count(slots) < min_crew_strips {
+  if tiling.strip_count(slots) < min_crew_strips {
     take_snapshots_alone(garden, slots, stops)
   } else {
     take_snapshots_with_crew(garden, slots, stops)
@@ -70,7 +70,7 @@ fn take_snapshots_alone(garden: Garden, slots: Slots, stops: [Size]) -> List<Con
 }
 
 fn take_snapshots_with_crew(garden: Garden, slots: Slots, stops: [Size]) -> List<Conductances> {
-  require blocks.strip_count(slots) >= 2
+  require tiling.strip_count(slots) >= 2
   proved require every stop in stops { stops[stops.size - 1] <= stop < garden.cell_count() }
   claim result.size == stops.size and every snapshot in result { snapshot.slots == slots }
   claim never panics
@@ -99,7 +99,7 @@ fn Crew.new(garden: Garden, slots: Slots, start: Size) -> Crew {
   claim result.slots == slots and result.start == start
   claim never panics
 
-  no_rows = Rows { start: 0, end: 0, blocks: List.filled(blocks.strip_count(slots), zero_block) }
+  no_rows = Rows { start: 0, end: 0, blocks: List.filled(tiling.strip_count(slots), zero_block) }
   var jobs: List<Job> = [:factor(Panel.new(slots))]
   for i in 0..worker_count {
     invariant jobs.size == i + 1 and are_jobs(jobs, slots, start)
@@ -156,12 +156,12 @@ fn Crew.work_round(edit self, garden: Garden) {
 
 // A worker's first strip. The number of blocks before a strip grows as its square.
 fn share_start(slots: Slots, worker: Size) -> Size {
-  (blocks.strip_count(slots).pow(2) * worker / worker_count).isqrt()
+  (tiling.strip_count(slots).pow(2) * worker / worker_count).isqrt()
 }
 
 proof fn shares_are_in_order(slots: Slots, worker: Size) {
   require worker < worker_count
-  claim share_start(slots, worker) <= share_start(slots, worker + 1) <= blocks.strip_count(slots)
+  claim share_start(slots, worker) <= share_start(slots, worker + 1) <= tiling.strip_count(slots)
 }
 
 fn run_before(run: Run, slots: Slots, start: Size) -> Run? {

@@ -6,13 +6,13 @@
 // are then added to each block while it's in registers, still one at a time and in order.
 part crew
 
-import ./blocks { Line, Slots, band_rows, plus_product, set_line, strip_rows, strip_start, times }
 import ./garden { Garden }
+import ./tiling { Line, Slots, band_rows, plus_product, set_line, strip_rows, strip_start, times }
 
 // A line for each row.
 type Block = [Line; 8]
 
-const max_strips = blocks.max_slots / strip_rows
+const max_strips = tiling.max_slots / strip_rows
 const zero_line: Line = [0.0; 8]
 const zero_block: Block = [zero_line; 8]
 
@@ -22,7 +22,7 @@ pub data Run { first_cell: Size, strip: Size, first_lane: Size, end_lane: Size }
 
 // Whether a run is in these slots, and goes back as far as its strip does, or else to cell `start`.
 spec fn Run.is_longest(self, slots: Slots, start: Int) -> Bool {
-  @strip < blocks.strip_count(slots)
+  @strip < tiling.strip_count(slots)
     and (@first_cell <= start or @first_cell % slots == @strip * strip_rows)
 }
 
@@ -54,13 +54,13 @@ pub type Panel {
 }
 
 pub spec fn Panel.fits(self, slots: Slots) -> Bool {
-  @ties.size == blocks.strip_count(slots) and @run.strip < @ties.size
+  @ties.size == tiling.strip_count(slots) and @run.strip < @ties.size
 }
 
 fn Panel.new(slots: Slots) -> Panel {
   Panel {
     run: Run { first_cell: 0, strip: 0, first_lane: 0, end_lane: 1 },
-    ties: List.filled(blocks.strip_count(slots), zero_block),
+    ties: List.filled(tiling.strip_count(slots), zero_block),
     own_ties: zero_block,
     resistances: zero_line,
   }
@@ -129,7 +129,7 @@ inline fn update_lane(edit ties: [Block], strip: Size, lane: Size, earlier: Size
   }
 
   edit own = ties[strip]
-  own[lane] = blocks.own_strip(
+  own[lane] = tiling.own_strip(
     lane,
     direct: plus_product(own[lane], direct, own[earlier]),
     mirrored: plus_product(own[lane], times(own[earlier], [resistance; 8]), [tie; 8]),
@@ -147,13 +147,13 @@ inline fn add_tie(edit ties: [Block], lane: Size, slot: Size) {
 
 // The conductances among the cells that are next to be eliminated.
 pub type Conductances { pub readonly slots: Slots, strips: Strips }
-  claim @strips.first == 0 and @strips.end == blocks.strip_count(@slots)
+  claim @strips.first == 0 and @strips.end == tiling.strip_count(@slots)
 
 pub fn Conductances.zeros(slots: Slots) -> Conductances {
   claim result.slots == slots
   claim never panics
 
-  Conductances { slots, strips: Strips.zeros(0, blocks.strip_count(slots)) }
+  Conductances { slots, strips: Strips.zeros(0, tiling.strip_count(slots)) }
 }
 
 pub fn Conductances.copy_from(edit self, other: Conductances) {

@@ -12,7 +12,7 @@ test "panels match the plain version to the last bit, wherever the work is cut" 
   (slots, expected) = ((width + 1).round_up(band_rows), plain.blends(garden))
   cut = 1 + Int(position) % garden.cell_count()
   var conductances = Conductances.zeros(slots), rest = garden.cell_count()
-  var weights = List.filled(blocks.vector_size(slots), 0.0)
+  var weights = List.filled(tiling.vector_size(slots), 0.0)
   for (start, end) in [(cut, garden.cell_count()), (1, cut)] {
     conductances.eliminate(garden, start, end, panel => {
       for lane in reverse panel.run.first_lane..panel.run.end_lane {

@@ -11,13 +11,13 @@
 // G is a fixed blend of the rows before it, and can be filled in when its turn comes. That makes an
 // update cost width^2 steps, where the whole inverse would take (width * height)^2.
 //
-// As in blocks.stet, the order of the floating-point operations is part of the format.
+// As in tiling.stet, the order of the floating-point operations is part of the format.
 part proofs/laplacian
 
 import ./blends { Segment }
-import ./blocks { Slots }
 import ./garden { Garden, Side, Wall }
 import ./layout { Layout }
+import ./tiling { Slots }
 import ./window { Row, Update, Window }
 
 // A cell's row in the window, its slot, is its number modulo the window's size.
@@ -34,7 +34,7 @@ pub type InverseLaplacian {
   // Whether some answer's probability was too small to divide by. No later one can be trusted.
   pub readonly is_spoiled: Bool = false,
 }
-  claim @garden.width < blocks.max_slots and @slots == blocks.slots_for(@garden.width)
+  claim @garden.width < tiling.max_slots and @slots == tiling.slots_for(@garden.width)
   claim @window.slots == @slots and @newest.fits(@slots)
   claim @neighbors[0].fits(@slots) and @neighbors[1].fits(@slots)
   claim @updates[0].fits(@slots) and @updates[1].fits(@slots)
@@ -44,12 +44,12 @@ pub type InverseLaplacian {
 
 // The first cell is grounded, so its row is all zeros.
 pub fn InverseLaplacian.new(garden: Garden) -> InverseLaplacian {
-  require garden.width < blocks.max_slots
+  require garden.width < tiling.max_slots
   claim result.garden == garden
   claim never panics
 
-  slots = blocks.slots_for(garden.width)
-  zeros = List.filled(blocks.vector_size(slots), 0.0)
+  slots = tiling.slots_for(garden.width)
+  zeros = List.filled(tiling.vector_size(slots), 0.0)
   (row, update) = (Row { slot: 0, values: zeros }, Update { vector: zeros, scale: 0.0 })
   InverseLaplacian {
     garden,
@@ -63,7 +63,7 @@ pub fn InverseLaplacian.new(garden: Garden) -> InverseLaplacian {
 
 // Brings the next cell into the window, in place of the oldest.
 fn InverseLaplacian.admit(edit self, cell: Size, weights: [F64], resistance: F64) {
-  require weights.size == blocks.vector_size(@slots)
+  require weights.size == tiling.vector_size(@slots)
   claim @garden == old @garden and @is_spoiled == old @is_spoiled
   claim never panics
 
@@ -80,7 +80,7 @@ fn InverseLaplacian.admit(edit self, cell: Size, weights: [F64], resistance: F64
 // the order of their positions, from the second cell on. The segment has to have the wall's cell.
 pub fn InverseLaplacian.measure(edit self, wall: Wall, segment: Segment) -> F64 {
   require @garden.has(wall), segment.start <= @garden.cell(wall.x, wall.y) < segment.end
-  require segment.vector_size == blocks.vector_size(@slots)
+  require segment.vector_size == tiling.vector_size(@slots)
   claim @garden == old @garden and @is_spoiled == old @is_spoiled
   claim never panics
 
@@ -139,10 +139,10 @@ fn update_scale(probability: F64, is_open: Bool) -> F64? {
 simd fn subtract(left: [F64], right: [F64], edit out: [F64]) {
   require left.size == out.size, right.size == out.size
 
-  for strip in 0..out.size / blocks.strip_rows {
-    var line = blocks.line_at(left, strip)
-    other = blocks.line_at(right, strip)
+  for strip in 0..out.size / tiling.strip_rows {
+    var line = tiling.line_at(left, strip)
+    other = tiling.line_at(right, strip)
     for k in 0..8 { line[k] -= other[k] }
-    blocks.set_line(edit out, strip, line)
+    tiling.set_line(edit out, strip, line)
   }
 }

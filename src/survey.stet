@@ -4,7 +4,6 @@ part proofs/survey
 
 import ./alphabet { Letter }
 import ./blends { Blends, Segment }
-import ./blocks
 import ./coder { Chance, Choice, Decoder, Encoder }
 import ./frontier { Frontier }
 import ./garden { Garden, Wall, max_places }
@@ -12,6 +11,7 @@ import ./laplacian { InverseLaplacian }
 import ./gate_code
 import ./layout { Layout }
 import ./maze { Design, Maze }
+import ./tiling
 
 // A code has the gates, and then the walls.
 pub spec fn all_choices(design: Design) -> [Choice] {
@@ -37,7 +37,7 @@ spec fn chance_after(decided: Layout) -> Chance {
 }
 
 pub fn write_code(maze: Maze) -> List<Letter> {
-  require maze.garden.width < blocks.max_slots
+  require maze.garden.width < tiling.max_slots
   claim coder.is_code(result, all_choices(maze.design()))
   claim never panics except [precision_is_lost]
 
@@ -49,7 +49,7 @@ pub fn write_code(maze: Maze) -> List<Letter> {
 
 // Fails unless the letters are the code of one of the garden's mazes with this many gates.
 pub fn read_code(garden: Garden, gate_count: Size, code: [Letter]) -> Maze {
-  require garden.width < blocks.max_slots, gate_count <= garden.place_count()
+  require garden.width < tiling.max_slots, gate_count <= garden.place_count()
   claim never panics except [precision_is_lost]
   claim if succeeds { is_code_of(code, garden, gate_count, result.design()) }
 
@@ -129,7 +129,7 @@ type Survey {
   claim if @guide.source() is :plan(whole) { whole.extends(@frontier.layout()) }
 
 fn Survey.new(garden: Garden, take guide: Guide) -> Survey {
-  require garden.width < blocks.max_slots
+  require garden.width < tiling.max_slots
   claim never panics
   proved require guide.choices().size <= max_places
   proved require if guide.source() is :plan(whole) { whole.garden == garden }

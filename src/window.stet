@@ -3,7 +3,7 @@
 // A cell needs a product of the matrix with a vector, and then up to two rank-one updates. The
 // updates are put off until the next product, so that one pass over the matrix does all three.
 // Until then, the three rows that a cell's walls need are kept up to date by themselves.
-import ./blocks {
+import ./tiling {
   Line, Slots, band_rows, line_at, plus_product, set_line, strip_rows, strip_start, times,
 }
 
@@ -12,13 +12,13 @@ import ./blocks {
 type Block = [[Line; 2]; 4]
 
 pub type Window { pub readonly slots: Slots, blocks: List<Block> }
-  claim @blocks.size == strip_start(blocks.strip_count(@slots))
+  claim @blocks.size == strip_start(tiling.strip_count(@slots))
 
 pub fn Window.zeros(slots: Slots) -> Window {
   claim result.slots == slots
   claim never panics
 
-  Window { slots, blocks: List.filled(strip_start(blocks.strip_count(slots)), [[[0.0; 8]; 2]; 4]) }
+  Window { slots, blocks: List.filled(strip_start(tiling.strip_count(slots)), [[[0.0; 8]; 2]; 4]) }
 }
 
 // A rank-one update, which adds `vector[i] * scale * vector[j]` to each entry (i, j). With a scale
@@ -28,10 +28,10 @@ pub data Update { vector: List<F64>, scale: F64 }
 // A copy of one of the matrix's rows.
 pub data Row { slot: Size, values: List<F64> }
 
-pub spec fn Update.fits(self, slots: Slots) -> Bool { @vector.size == blocks.vector_size(slots) }
+pub spec fn Update.fits(self, slots: Slots) -> Bool { @vector.size == tiling.vector_size(slots) }
 
 pub spec fn Row.fits(self, slots: Slots) -> Bool {
-  @slot < slots and @values.size == blocks.vector_size(slots)
+  @slot < slots and @values.size == tiling.vector_size(slots)
 }
 
 // The entries in later bands are mirror images, so their factors trade places.
@@ -56,7 +56,7 @@ pub simd fn Row.apply(edit self, update: Update) {
   set_line(
     edit values,
     strip,
-    blocks.own_strip(
+    tiling.own_strip(
       @slot % strip_rows,
       direct: plus_product(before, direct, across),
       mirrored: plus_product(before, times(across, scale), own),
@@ -71,7 +71,7 @@ pub simd fn Row.apply(edit self, update: Update) {
 
 // Applies the updates, and then sets `out` to the product of the matrix and the vector.
 pub simd fn Window.multiply(edit self, updates: [Update; 2], vector: [F64], edit out: [F64]) {
-  require vector.size == blocks.vector_size(@slots), out.size == vector.size
+  require vector.size == tiling.vector_size(@slots), out.size == vector.size
   proved require updates[0].fits(@slots), updates[1].fits(@slots)
   claim @slots == old @slots
   claim never panics
@@ -99,13 +99,13 @@ pub simd fn Window.replace_row(
 ) {
   require row.slot < @slots, others.all(other => other.slot < @slots)
   proved require row.fits(@slots), others[0].fits(@slots), others[1].fits(@slots)
-  proved require weights.size == blocks.vector_size(@slots)
+  proved require weights.size == tiling.vector_size(@slots)
   claim @slots == old @slots
   claim row.fits(@slots) and others[0].fits(@slots) and others[1].fits(@slots)
   claim never panics
 
   var diagonal = base
-  for strip in 0..blocks.strip_count(@slots) {
+  for strip in 0..tiling.strip_count(@slots) {
     line = line_at(row.values, strip)
     for term in times(line_at(weights, strip), line) { diagonal += term }
     @write_line(row.slot, strip, line)

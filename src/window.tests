@@ -3,7 +3,7 @@ import ./plain
 
 // A vector whose sums round differently if they're done in another order.
 fn any_vector(slots: Slots, edit rng: random.Rng) -> List<F64> {
-  List.filled_by(blocks.vector_size(slots), slot => if slot < slots { rng.float() } else { 0.0 })
+  List.filled_by(tiling.vector_size(slots), slot => if slot < slots { rng.float() } else { 0.0 })
 }
 
 fn any_update(slots: Slots, edit rng: random.Rng) -> Update {
@@ -35,7 +35,7 @@ test "the window agrees with a plain square matrix, to the last bit" (seed: Int)
       }
     }
 
-    var out = List.filled(blocks.vector_size(slots), 0.0)
+    var out = List.filled(tiling.vector_size(slots), 0.0)
     window.multiply(updates, weights, edit out)
     expect out[..slots] == matrix.multiply(weights[..slots])
     expect out[slots..].all(spare => spare == 0.0)

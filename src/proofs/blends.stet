@@ -18,7 +18,7 @@ spec fn blends_at(garden: Garden, cell: Int) -> Blends? {
 }
 
 fn first_blends(garden: Garden) -> Blends? {
-  slots = blocks.slots_for(garden.width)
+  slots = tiling.slots_for(garden.width)
   Blends.new(garden, slots, Pacing.suited_to(garden, slots))
 }
 
@@ -34,8 +34,8 @@ fn advanced(take blends: Blends) -> Blends? {
 
 spec fn Blends.is_for(self, garden: Garden) -> Bool {
   @store.course.garden == garden
-    and garden.width < blocks.max_slots
-    and @store.course.slots == blocks.slots_for(garden.width)
+    and garden.width < tiling.max_slots
+    and @store.course.slots == tiling.slots_for(garden.width)
     and @index < @store.course.segment_count()
     and (@current.start, @current.end) == @store.course.cells_of(@index)
 }
@@ -53,8 +53,8 @@ pub spec fn Segment.is_replayed(self, garden: Garden) -> Bool {
 }
 
 pub spec fn Segment.suits(self, garden: Garden) -> Bool {
-  garden.width < blocks.max_slots
-    and @vector_size == blocks.vector_size(blocks.slots_for(garden.width))
+  garden.width < tiling.max_slots
+    and @vector_size == tiling.vector_size(tiling.slots_for(garden.width))
 }
 
 pub proof fn segment_is_replayed(now: Blends, garden: Garden) {
@@ -84,7 +84,7 @@ pub proof fn advance_is_replayed(before: Blends, after: Blends, garden: Garden) 
 
 // Whether there's room in `buffer` for this segment's blends, or any later one's.
 spec fn Course.has_room(self, buffer: Segment, segment: Int) -> Bool {
-  buffer.vector_size == blocks.vector_size(@slots)
+  buffer.vector_size == tiling.vector_size(@slots)
     and buffer.resistances.size
       >= min(@garden.cell_count() - segment * @segment_cells, @segment_cells)
 }
