@@ -6,15 +6,15 @@
 // one segment, other cores each eliminate a segment again:
 // - The recorder goes from a snapshot to the blends of the caller's next segment.
 // - Ahead of it, two sweeps fill in the gaps between snapshots. The far one leaves a snapshot every
-//   `radix` segments, and the near one leaves one at every segment.
+//   `spacing` segments, and the near one leaves one at every segment.
 //
-// About `3 * radix` snapshots are alive at once, which is enough for `radix^3` segments.
+// About `3 * spacing` snapshots are alive at once, which is enough for `spacing^3` segments.
 part proofs/blends
 
 import parallel
 import ./elimination { Conductances }
 import ./garden { Garden }
-import ./schedule { Radix }
+import ./schedule { Spacing }
 import ./tiling { Slots }
 
 // Less memory than this isn't worth saving, so it's the least that a segment's blends take, and the
@@ -23,7 +23,7 @@ const small_bytes = 256 * 1024
 
 // How the work is cut up, which makes no difference to the blends. A segment is `laps` trips around
 // the slots.
-pub data Pacing { laps: Size where 1 <= it <= small_bytes, radix: Radix }
+pub data Pacing { laps: Size where 1 <= it <= small_bytes, spacing: Spacing }
 
 pub fn Pacing.suited_to(garden: Garden, slots: Slots) -> Pacing {
   claim never panics
@@ -33,14 +33,14 @@ pub fn Pacing.suited_to(garden: Garden, slots: Slots) -> Pacing {
   segments = garden.cell_count().ceil_div(laps * slots)
 
   // A snapshot is about half the size of a lap's blends.
-  var radix = max(2, 2 * small_bytes / lap_bytes)
-  while radix.pow(3) < segments {
-    invariant 2 <= radix <= 2048
+  var spacing = max(2, 2 * small_bytes / lap_bytes)
+  while spacing.pow(3) < segments {
+    invariant 2 <= spacing <= 2048
 
-    radix += 1
+    spacing += 1
   }
 
-  Pacing { laps, radix }
+  Pacing { laps, spacing }
 }
 
 // The blends of the cells from `start` up to `end`.
@@ -73,13 +73,13 @@ pub fn Segment.resistance_of(self, cell: Size) -> F64 {
 // segment `index`, and `next` is room for the one after it.
 pub type Blends {
   store: Store,
-  radix: Radix,
+  spacing: Spacing,
   index: Size,
   pub readonly current: Segment,
   next: Segment,
 }
   claim @store.course.has_room(@current, @index + 1) and @store.course.has_room(@next, @index + 1)
-  claim @store.is_ready(@index, @radix)
+  claim @store.is_ready(@index, @spacing)
 
 pub fn Blends.suited_to(garden: Garden) -> Blends {
   require garden.width < tiling.max_slots
@@ -96,17 +96,19 @@ fn Blends.new(garden: Garden, slots: Slots, pacing: Pacing) -> Blends {
   claim never panics
 
   prove every n: Size {
-    if schedule.is_due(n, 0, pacing.radix) { n >= 2 and schedule.is_kept_at_first(n, pacing.radix) }
+    if schedule.is_due(n, 0, pacing.spacing) {
+      n >= 2 and schedule.is_kept_at_first(n, pacing.spacing)
+    }
   } by {
-    schedule.first_pass_keeps_enough(n, pacing.radix)
+    schedule.first_pass_keeps_enough(n, pacing.spacing)
   }
 
   course = Course { garden, slots, segment_cells: pacing.laps * slots }
-  var store = Store { course, snapshots: first_pass(course, pacing.radix), spares: [] }
+  var store = Store { course, snapshots: first_pass(course, pacing.spacing), spares: [] }
   var recorder = store.job_from_snapshot(0), current = course.blank_segment(0)
   course.record(0, edit recorder.conductances, edit current)
   store.recycle(take recorder.conductances)
-  Blends { store, radix: pacing.radix, index: 0, current, next: course.blank_segment(1) }
+  Blends { store, spacing: pacing.spacing, index: 0, current, next: course.blank_segment(1) }
 }
 
 // Shows `visit` the current segment, while other cores work out the next. Returns false if there's
@@ -117,7 +119,7 @@ pub inline fn Blends.advance(edit self, visit: nonblocking fn(Segment)) -> Bool 
     return false
   }
 
-  var round = @store.start_round(@index, @radix)
+  var round = @store.start_round(@index, @spacing)
   _ = parallel.both_complete(() => visit(@current), () => round.run(@store, edit @next))
   @store.finish_round(round)
   @index += 1
@@ -130,24 +132,24 @@ pub fn Blends.is_at_end(self) -> Bool { @index + 1 >= @store.course.segment_coun
 // What the other cores do while the caller has one segment.
 type Round { recorder: Job, sweeps: List<Job> }
 
-fn Store.start_round(edit self, index: Size, radix: Radix) -> Round {
-  proved require index + 1 < @course.segment_count(), @is_ready(index, radix)
+fn Store.start_round(edit self, index: Size, spacing: Spacing) -> Round {
+  proved require index + 1 < @course.segment_count(), @is_ready(index, spacing)
   claim every sweep in result.sweeps { @can_run(sweep) }
   claim every n in 0..@course.segment_count() {
-    if schedule.is_due(n, index + 1, radix) { @snapshots.has(n) or result.makes(n) }
+    if schedule.is_due(n, index + 1, spacing) { @snapshots.has(n) or result.makes(n) }
   }
 
   claim result.recorder.segment == index + 1 and @course == old @course and result.fits(@course)
   claim never panics
 
-  proof schedule.jobs_have_snapshots(index, radix)
-  prove every n: Size { schedule.is_supplied(n, index, radix) } by {
-    schedule.round_keeps_enough(n, index, radix)
+  proof schedule.jobs_have_snapshots(index, spacing)
+  prove every n: Size { schedule.is_supplied(n, index, spacing) } by {
+    schedule.round_keeps_enough(n, index, spacing)
   }
 
   var sweeps = List<Job>()
-  if take @start_sweep(index, 1, radix) is some(near) { sweeps.push(near) }
-  if take @start_sweep(index, radix, radix) is some(far) { sweeps.push(far) }
+  if take @start_sweep(index, 1, spacing) is some(near) { sweeps.push(near) }
+  if take @start_sweep(index, spacing, spacing) is some(far) { sweeps.push(far) }
   Round { recorder: @job_from_snapshot(index + 1), sweeps }
 }
 
@@ -197,10 +199,10 @@ type Snapshots = Map<Size, Conductances>
 
 // Eliminates every segment but the first. It keeps the snapshots that the sweeps start from, and
 // the ones that are needed before the sweeps could make them.
-fn first_pass(course: Course, radix: Radix) -> Snapshots {
+fn first_pass(course: Course, spacing: Spacing) -> Snapshots {
   claim every _, snapshot in result { snapshot.slots == course.slots }
   claim every n in 1..course.segment_count() {
-    if schedule.is_kept_at_first(n, radix) { result.has(n) }
+    if schedule.is_kept_at_first(n, spacing) { result.has(n) }
   }
 
   claim never panics
@@ -209,10 +211,10 @@ fn first_pass(course: Course, radix: Radix) -> Snapshots {
   for segment in reverse 1..course.segment_count() {
     invariant every n in kept { segment <= kept[kept.size - 1] <= n < course.segment_count() }
     invariant every n in max(segment, 1)..course.segment_count() {
-      if schedule.is_kept_at_first(n, radix) { kept.has(n) }
+      if schedule.is_kept_at_first(n, spacing) { kept.has(n) }
     }
 
-    if schedule.is_kept_at_first(segment, radix) { kept.push(segment) }
+    if schedule.is_kept_at_first(segment, spacing) { kept.push(segment) }
   }
 
   stops = kept.map(segment => course.cells_of(segment).0)
@@ -239,10 +241,10 @@ type Store { course: Course, snapshots: Snapshots, spares: List<Conductances> }
 type Job { segment: Size, conductances: Conductances, needs_copy: Bool = false }
 
 // Returns none if the sweep is resting, or hasn't reached the garden's end yet.
-fn Store.start_sweep(edit self, index: Size, stride: Size, radix: Radix) -> Job? {
-  spec swept = schedule.swept_segment(index, stride, radix)
+fn Store.start_sweep(edit self, index: Size, stride: Size, spacing: Spacing) -> Job? {
+  spec swept = schedule.swept_segment(index, stride, spacing)
 
-  require index < garden.max_cells, 1 <= stride <= radix
+  require index < garden.max_cells, 1 <= stride <= spacing
   proved require if swept is some(segment) { @can_start(segment) }
 
   claim @course == old @course
@@ -260,7 +262,7 @@ fn Store.start_sweep(edit self, index: Size, stride: Size, radix: Radix) -> Job?
 
   claim never panics
 
-  segment = try schedule.swept_segment(index, stride, radix)
+  segment = try schedule.swept_segment(index, stride, spacing)
   if segment >= @course.segment_count() { return none }
 
   // A snapshot at the end of a stride is needed again.

@@ -19,20 +19,20 @@ fn check(garden: Garden, pacing: Pacing) {
 }
 
 test "the blends come in order and match the plain version's, however many segments there are" {
-  radix = each(2, 3)
-  for height in 1..=3 * radix.pow(3) {
-    check(Garden { width: 2, height }, Pacing { laps: 1, radix })
+  spacing = each(2, 3)
+  for height in 1..=3 * spacing.pow(3) {
+    check(Garden { width: 2, height }, Pacing { laps: 1, spacing })
   }
 }
 
 type Width = Int where 1 <= it <= 20
 type Few = Int where 2 <= it <= 5
 
-test "the pacing makes no difference" (width: Width, height: Width, laps: Few, radix: Few) {
-  check(Garden { width, height }, Pacing { laps: laps - 1, radix })
+test "the pacing makes no difference" (width: Width, height: Width, laps: Few, spacing: Few) {
+  check(Garden { width, height }, Pacing { laps: laps - 1, spacing })
 }
 
 test "a small garden is one segment, and a large one has few snapshots" {
   expect Pacing.suited_to(Garden { width: 30, height: 30 }, 32).laps * 32 >= 900
-  expect Pacing.suited_to(Garden { width: 300, height: 300 }, 304) == Pacing { laps: 1, radix: 7 }
+  expect Pacing.suited_to(Garden { width: 300, height: 300 }, 304) == Pacing { laps: 1, spacing: 7 }
 }

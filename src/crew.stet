@@ -10,7 +10,8 @@ const worker_count = 3
 // With fewer strips than this, a round is too short to be worth handing out.
 const min_crew_strips = 24
 
-type Job = factor(Panel) | apply(Worker)
+// What one core does in a round.
+type Duty = factor(Panel) | apply(Worker)
 type Worker { strips: Strips, rows: Rows }
 
 // A strip's rows, as far as one worker has them: the blocks from `start` up to `end`.
@@ -24,10 +25,10 @@ spec fn Worker.fits(self, slots: Slots) -> Bool {
   @strips.end <= tiling.strip_count(slots) and @rows.fits(slots)
 }
 
-// The first job factors, and the others are the workers'.
-spec fn are_jobs(jobs: [Job], slots: Slots, start: Int) -> Bool {
-  every i, job in jobs {
-    match job {
+// The first duty is to factor, and the others are the workers'.
+spec fn are_duties(duties: [Duty], slots: Slots, start: Int) -> Bool {
+  every i, duty in duties {
+    match duty {
       :factor(panel) => i == 0 and panel.fits(slots) and panel.run.is_longest(slots, start)
       :apply(worker) => i > 0 and worker.fits(slots)
     }
@@ -35,9 +36,9 @@ spec fn are_jobs(jobs: [Job], slots: Slots, start: Int) -> Bool {
 }
 
 // Eliminates the cells from the last one back to `start`. The next round applies `current`.
-type Crew { slots: Slots, start: Size, jobs: List<Job>, current: Panel, handed_in: List<Rows> }
+type Crew { slots: Slots, start: Size, duties: List<Duty>, current: Panel, handed_in: List<Rows> }
   claim @slots > strip_rows and @current.fits(@slots) and @current.run.is_longest(@slots, @start)
-  claim @jobs.size == worker_count + 1 and are_jobs(@jobs, @slots, @start)
+  claim @duties.size == worker_count + 1 and are_duties(@duties, @slots, @start)
   claim @handed_in.size == worker_count and every rows in @handed_in { rows.fits(@slots) }
 
 // Eliminates the cells from the last one back, and returns the conductances on reaching each of
@@ -100,20 +101,20 @@ fn Crew.new(garden: Garden, slots: Slots, start: Size) -> Crew {
   claim never panics
 
   no_rows = Rows { start: 0, end: 0, blocks: List.filled(tiling.strip_count(slots), zero_block) }
-  var jobs: List<Job> = [:factor(Panel.new(slots))]
+  var duties: List<Duty> = [:factor(Panel.new(slots))]
   for i in 0..worker_count {
-    invariant jobs.size == i + 1 and are_jobs(jobs, slots, start)
+    invariant duties.size == i + 1 and are_duties(duties, slots, start)
 
     // Without this, the proof takes a long search.
     proof shares_are_in_order(slots, i)
     strips = Strips.zeros(share_start(slots, i), share_start(slots, i + 1))
-    jobs.push(:apply(Worker { strips, rows: no_rows }))
+    duties.push(:apply(Worker { strips, rows: no_rows }))
   }
 
   var current = Panel.new(slots)
   current.run = last_run(slots, start, garden.cell_count())
   current.factor(garden, slots)
-  Crew { slots, start, jobs, current, handed_in: List.filled(worker_count, no_rows) }
+  Crew { slots, start, duties, current, handed_in: List.filled(worker_count, no_rows) }
 }
 
 fn Crew.work_round(edit self, garden: Garden) {
@@ -126,11 +127,11 @@ fn Crew.work_round(edit self, garden: Garden) {
 
   next = run_before(@current.run, @slots, @start)
   after_next = if next is some(run) { run_before(run, @slots, @start) } else { none }
-  @jobs.parallel_each((at, edit job) => {
-    invariant are_jobs(@jobs, @slots, @start)
-    invariant if at > 0 and next is some(run) { @jobs[0] is :factor(panel) and panel.run == run }
+  @duties.parallel_each((at, edit duty) => {
+    invariant are_duties(@duties, @slots, @start)
+    invariant if at > 0 and next is some(run) { @duties[0] is :factor(panel) and panel.run == run }
 
-    match edit job {
+    match edit duty {
       :factor(panel) => if next is some(run) {
         panel.catch_up(run, @handed_in, @current)
         panel.factor(garden, @slots)
@@ -142,12 +143,12 @@ fn Crew.work_round(edit self, garden: Garden) {
     }
   })
 
-  for i, edit job in @jobs {
+  for i, edit duty in @duties {
     invariant if next is some(run) {
-      if i > 0 { @current.run == run } else { @jobs[0] is :factor(panel) and panel.run == run }
+      if i > 0 { @current.run == run } else { @duties[0] is :factor(panel) and panel.run == run }
     }
 
-    match edit job {
+    match edit duty {
       :factor(panel) => swap(edit panel, edit @current)
       :apply(worker) => swap(edit worker.rows, edit @handed_in[i - 1])
     }
@@ -219,8 +220,8 @@ fn Crew.joined(self) -> Conductances {
   claim never panics
 
   var whole = Conductances.zeros(@slots)
-  for job in @jobs {
-    :apply(worker) = job else continue
+  for duty in @duties {
+    :apply(worker) = duty else continue
     share = worker.strips
     whole.strips.blocks[strip_start(share.first)..strip_start(share.end)].copy_from(share.blocks)
   }

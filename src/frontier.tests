@@ -3,8 +3,8 @@ import random
 import ./garden { Side }
 import ./samples { SmallLength }
 
-// The plain version of a Frontier: all the cells that are joined by openings so far, and the posts
-// that are joined by hedges.
+// A slow model of a Frontier: all the cells that are joined by openings so far, and the posts that
+// are joined by hedges.
 type Links { garden: Garden, cells: UnionFind, posts: UnionFind }
 
 fn Links.new(garden: Garden) -> Links {
@@ -34,7 +34,7 @@ fn are_joined(edit sets: UnionFind, pair: (Size, Size)) -> Bool {
   sets.find(pair.0) == sets.find(pair.1)
 }
 
-test "the forced walls are the plain version's, and any other answers make a maze" (
+test "the forced walls are the model's, and any other answers make a maze" (
   width: SmallLength,
   height: SmallLength,
   seed: Int,

@@ -1,4 +1,4 @@
-// The plain version: counts mazes exactly, as a determinant, by the matrix-tree theorem.
+// Counts mazes exactly, as a determinant, by the matrix-tree theorem.
 import math
 import ./garden { Garden, Wall }
 

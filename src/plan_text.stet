@@ -46,7 +46,7 @@ pub fn has_posts(index: Size) -> Bool { index % 2 == 0 }
 // The two have to agree in a well-drawn plan. They differ only before a line that will be refused,
 // where the reading has to find the first fault, and the count has to guess what was meant.
 table Blanks  | is_read: Bool | is_counted: Bool {
-  spacing     | false         | false
+  extra       | false         | false
   empty_row   | true          | true
   mixed_marks | true          | false  // A wrong mark mustn't make a plan too large.
   lost_posts  | false         | true
@@ -55,11 +55,11 @@ table Blanks  | is_read: Bool | is_counted: Bool {
 // Takes the marks that come after the blank lines, and the index of the line that's due.
 fn blanks_before(marks: [u8], index: Size) -> Blanks {
   if has_posts(index) {
-    if not marks.has('+') and marks.has('|') { :lost_posts } else { :spacing }
+    if not marks.has('+') and marks.has('|') { :lost_posts } else { :extra }
   } else if marks.starts_with("+") {
     if marks.has('|') { :mixed_marks } else { :empty_row }
   } else {
-    :spacing
+    :extra
   }
 }
 

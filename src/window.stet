@@ -9,9 +9,9 @@ import ./tiling {
 
 // A line holds two rows by four columns, since the format sums each row in four parts. A block is
 // indexed by the pair of rows, and then by the band of columns.
-type Block = [[Line; 2]; 4]
+type PairedBlock = [[Line; 2]; 4]
 
-pub type Window { pub readonly slots: Slots, blocks: List<Block> }
+pub type Window { pub readonly slots: Slots, blocks: List<PairedBlock> }
   claim @blocks.size == strip_start(tiling.strip_count(@slots))
 
 pub fn Window.zeros(slots: Slots) -> Window {
@@ -78,11 +78,18 @@ pub simd fn Window.multiply(edit self, updates: [Update; 2], vector: [F64], edit
 
   whole_strips = @slots / strip_rows
   for strip in 0..whole_strips {
-    sweep(edit @blocks[strip_start(strip)..], strip, 4, updates, vector, edit out)
+    multiply_strip(edit @blocks[strip_start(strip)..], strip, 4, updates, vector, edit out)
   }
 
   if @slots % strip_rows != 0 {
-    sweep(edit @blocks[strip_start(whole_strips)..], whole_strips, 2, updates, vector, edit out)
+    multiply_strip(
+      edit @blocks[strip_start(whole_strips)..],
+      whole_strips,
+      2,
+      updates,
+      vector,
+      edit out,
+    )
   }
 }
 
@@ -153,15 +160,15 @@ inline fn Window.write_line(edit self, row: Size, columns: Size, line: Line) {
   }
 }
 
-inline fn entry(block: Block, row: Size, column: Size) -> edit F64 {
+inline fn entry(block: PairedBlock, row: Size, column: Size) -> edit F64 {
   require row < strip_rows, column < strip_rows
 
   block[row / 2][column / 4][row % 2 * 4 + column % 4]
 }
 
-// Updates the first `pairs` pairs of rows in a strip, and adds their part of the product to `out`.
-inline fn sweep(
-  edit strip_blocks: [Block],
+// Updates the first `pairs` pairs of rows in a strip, and adds their part to `product`.
+inline fn multiply_strip(
+  edit strip_blocks: [PairedBlock],
   strip: Size,
   pairs: Size,
   updates: [Update; 2],

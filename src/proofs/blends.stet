@@ -24,7 +24,7 @@ fn first_blends(garden: Garden) -> Blends? {
 
 fn advanced(take blends: Blends) -> Blends? {
   if blends.is_at_end() { return none }
-  var round = blends.store.start_round(blends.index, blends.radix)
+  var round = blends.store.start_round(blends.index, blends.spacing)
   round.run(blends.store, edit blends.next)
   blends.store.finish_round(round)
   blends.index += 1
@@ -99,9 +99,9 @@ spec fn Round.fits(self, course: Course) -> Bool {
 
 // ### The snapshots
 
-spec fn Store.is_ready(self, index: Int, radix: Radix) -> Bool {
+spec fn Store.is_ready(self, index: Int, spacing: Spacing) -> Bool {
   every n in 0..@course.segment_count() {
-    if schedule.is_due(n, index, radix) { @snapshots.has(n) }
+    if schedule.is_due(n, index, spacing) { @snapshots.has(n) }
   }
 }
 
