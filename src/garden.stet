@@ -42,7 +42,6 @@ pub fn Garden.sized(width: Int, height: Int) -> Garden? {
 }
 
 pub fn Garden.cell_count(self) -> Size { @width * @height }
-pub fn Garden.wall_count(self) -> Size { 2 * @cell_count() - @width - @height }
 pub fn Garden.post_count(self) -> Size { (@width + 1) * (@height + 1) }
 pub fn Garden.cell(self, x: Int, y: Int) -> Size { y * @width + x }
 pub fn Garden.post(self, x: Int, y: Int) -> Size { y * (@width + 1) + x }

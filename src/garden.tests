@@ -3,7 +3,6 @@ test "the walls of a small garden, in order" {
   var cells = List<(Size, Size)>()
   garden.each_wall(wall => cells.push(garden.cells_beside(wall)))
   expect cells == [(0, 1), (1, 2), (0, 3), (1, 4), (3, 4), (2, 5), (4, 5)]
-  expect garden.wall_count() == cells.size
 }
 
 test "a garden may have 4,000,000 cells, whatever its shape" {
