@@ -11,6 +11,7 @@ import ./header { Header }
 import ./layout
 import ./maze { Design, Maze }
 import ./survey
+import ./tiling
 
 pub fn encode(maze: Maze) -> Text {
   // Every inscription decodes to the very same maze, and is never refused.
@@ -93,7 +94,12 @@ pub proof fn maze_has_one_inscription(inscription: [u8]) {
 }
 
 // An update costs the square of the width, so a wide garden is walked as its transpose.
-fn is_wide(garden: Garden) -> Bool { garden.width > garden.height }
+fn is_wide(garden: Garden) -> Bool {
+  // So the walk's width is at most the square root of `max_cells`, and always fits in the slots.
+  claim (if result { garden.height } else { garden.width }) <= 2_000 < tiling.max_slots
+
+  garden.width > garden.height
+}
 
 // Running a hedge either north or west from each inner post always makes a maze, so each post needs
 // at least a bit. A letter holds less than five.

@@ -121,7 +121,7 @@ pub fn InverseLaplacian.decide(edit self, wall: Wall, probability: F64, is_open:
 }
 
 // In exact arithmetic, a possible answer has at least 1 / (width + 3) of the mazes that remain.
-// That's far above this, since a garden's shorter side is under 2^16.
+// That's far above this, since a garden's shorter side is at most 2,000.
 const min_share = 1e-9
 
 // One over the probability of the answer, negated for an opening. A forced wall's probability is 0

@@ -14,10 +14,11 @@ pub const strip_rows = 8
 // One vector register's worth.
 pub type Line = [F64; 8]
 
-// The size of a matrix: a whole number of bands. A walk goes along a garden's shorter side, which
-// has at most this many posts.
+// This only bounds the arithmetic on indexes. A garden that's walked is always far narrower, since
+// it's first turned so that its width is at most 2,000 (`is_wide` in inscription.stet).
 pub const max_slots = 1 << 16
 
+// The size of a matrix: a whole number of bands.
 pub type Slots = Size where 0 < it <= max_slots and it % band_rows == 0
 
 // Room for a cell, the one to its north, and all those between them.
