@@ -4,14 +4,16 @@
 // north-west corner of cell (x, y). A wall is the place between two neighboring cells, where a
 // maze has either a hedge or an opening. A place is an outer side of a cell, where a maze has
 // either the outer hedge or a gate.
+import system
 
 pub const max_cells = 4_000_000
 
 // A corridor has the longest outer hedge.
 pub const max_places = 2 * (max_cells + 1)
 
-// What a larger garden is told.
-pub const size_rule: LogLine = "a garden can have at most 4,000,000 cells"
+// The limit as messages give it, and what a larger garden is told.
+pub const max_cells_shown = system.unquoted_line(max_cells.with_commas())
+pub const size_rule: LogLine = "a garden can have at most {max_cells_shown} cells"
 
 pub type Length = Int where 1 <= it <= max_cells
 

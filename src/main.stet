@@ -59,7 +59,7 @@ fn run(command: Command) -> Text {
 // The library's own message leaves out the limit if a side has too many digits for an Int.
 fn with_limit(usage: cli.Error) -> cli.Error {
   if usage.reason != :invalid or usage.name.unquoted() is not "WIDTH" | "HEIGHT" { return usage }
-  cli.invalid("gatepost", "{usage.name} must be 1 to 4,000,000")
+  cli.invalid("gatepost", "{usage.name} must be 1 to {garden.max_cells_shown}")
 }
 
 fn main() -> u8 {
