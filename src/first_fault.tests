@@ -2,19 +2,10 @@
 // plan. The model here keeps every kind of line that could come next, and never picks among them.
 import random
 import ./garden { Garden }
-import ./maze { Flaw }
 import ./nursery
 import ./plan
+import ./plan_samples { verdict_on }
 import ./samples
-
-// Returns none if the text is well drawn, whether or not it's a maze.
-fn refusal_of(text: Str) -> Text? {
-  _ = plan.read(text) catch e {
-    return if e is Flaw(_) { none } else { "{e}" }
-  }
-
-  none
-}
 
 data Shape { has_posts: Bool, width: Int }
 
@@ -122,12 +113,12 @@ test "a damaged plan is refused at its first fault, as in the model" (
     ending_count = 1 + rng.below(endings.size)
     text = lines.map(line => line + endings[rng.below(ending_count)]).join("")
     if not text.is_blank() {
-      expect (text, refusal_of(text)) == (text, model_refusal(text))
+      expect (text, verdict_on(text).drawing_message()) == (text, model_refusal(text))
     }
   }
 }
 
-fn can_become_a_plan(text: Str) -> Bool { refusal_of("{text}\n\n+--+--+") is none }
+fn can_become_a_plan(text: Str) -> Bool { verdict_on("{text}\n\n+--+--+") is not :misdrawn(_) }
 
 // This uses no model. It goes only by which texts are accepted.
 test "no ending can mend the line that's named, and some ending mends the lines above it" {
@@ -139,7 +130,7 @@ test "no ending can mend the line that's named, and some ending mends the lines 
     if first_wrong is none and not can_become_a_plan(text) { first_wrong = number }
   }
 
-  message = refusal_of(text) else return
+  message = verdict_on(text).drawing_message() else return
   match first_wrong {
     some(number) => expect message.starts_with("line {number}")
     none => expect message == "it stops too soon, after line {last_drawn}"

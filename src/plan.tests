@@ -1,7 +1,7 @@
 import random
 import ./garden { Border }
-import ./maze { Flaw }
 import ./nursery
+import ./plan_samples { verdict_on }
 import ./samples { SmallLength }
 
 const sample = """
@@ -112,12 +112,6 @@ test "a plan with gates reads back" (width: SmallLength, height: SmallLength, se
   expect read(write(maze)) == maze
 }
 
-// The plan of the maze that's found, with its gates closed, or else the refusal.
-fn verdict_on(lines: [List<u8>]) -> Text {
-  found = read(lines.join("\n".bytes)) catch e { return "{e}" }
-  write(found.with_gates(found.garden.no_gates()))
-}
-
 test "opening gates never changes whether a plan is accepted, or why it isn't" (
   width: SmallLength,
   height: SmallLength,
@@ -135,7 +129,7 @@ test "opening gates never changes whether a plan is accepted, or why it isn't" (
     }
   }
 
-  closed = verdict_on(lines)
+  closed = verdict_on(lines.join("\n".bytes)).without_gates()
   share = rng.float()
   for row, edit line in lines {
     if row % 2 == 1 {
@@ -148,7 +142,7 @@ test "opening gates never changes whether a plan is accepted, or why it isn't" (
     }
   }
 
-  expect verdict_on(lines) == closed
+  expect verdict_on(lines.join("\n".bytes)).without_gates() == closed
 }
 
 test "a character of several bytes is named, and not its line's length" {
@@ -179,15 +173,10 @@ test "no character of a plan is ignored" {
   }
 }
 
-fn fault_in(plan: Str) -> Misdrawn? {
-  _ = read(plan) catch Misdrawn(fault) { return fault }
-  none
-}
-
-// The fault in a plan whose only wrong character is at this place. Either of the two characters
-// between posts is named by the first.
-fn fault_at(row: Int, column: Int) -> Misdrawn {
-  :unexpected(row + 1, if column % 3 == 2 { column } else { column + 1 })
+// The column that's named for a wrong character, given its offset in the line. Either of the two
+// characters between posts is named by the first.
+fn column_named(offset: Int) -> Int {
+  if offset % 3 == 2 { offset } else { offset + 1 }
 }
 
 test "a wrong character is reported where it is" (
@@ -207,7 +196,7 @@ test "a wrong character is reported where it is" (
       // A blank in place of a bar is a loop or a gate.
       if wrong == " " and line[column] is ' ' | '|' { continue }
 
-      expect fault_in(lines.join("\n")) == fault_at(row, column)
+      expect verdict_on(lines.join("\n")) == :misdrawn(:unexpected(row + 1, column_named(column)))
     }
   }
 }
@@ -314,11 +303,6 @@ fn paste(lines: [Text], edit rng: random.Rng) -> Pasted {
   pasted
 }
 
-// The plan of the maze that's found, or else why it isn't a maze.
-fn outcome_of(plan: Str) -> Text {
-  write(read(plan) catch Flaw(flaw) { return "{flaw}" })
-}
-
 // Narrow gardens are the likeliest to have an empty line of cells.
 type NarrowLength = Int where 1 <= it <= 5
 
@@ -330,9 +314,9 @@ test "pasting a plan never changes its maze, its loop or its sealed-off cell" (
   var rng = random.new(seed)
   lines = random_lines(width, height, edit rng)
   plan = lines.join("\n") + "\n"
-  outcome = outcome_of(plan)
-  expect outcome == plan or outcome.contains(" of row ")
-  expect outcome_of(paste(lines, edit rng).text) == outcome
+  verdict = verdict_on(plan)
+  expect verdict is :flawed(_) or (verdict is :accepted(maze) and write(maze) == plan)
+  expect verdict_on(paste(lines, edit rng).text) == verdict
 }
 
 test "a wrong character in a pasted plan is reported where it is in the text" (
@@ -348,9 +332,8 @@ test "a wrong character in a pasted plan is reported where it is in the text" (
     for wrong in ["x", ">", "│"] {
       lines[row] = line[..column] + wrong + line[column + 1..]
       pasted = paste(lines, edit rng)
-      :unexpected(_, bare_column) = fault_at(row, column) else panic("it names a place")
-      expect fault_in(pasted.text)
-        == :unexpected(pasted.numbers[row], pasted.indent.size + bare_column)
+      expect verdict_on(pasted.text)
+        == :misdrawn(:unexpected(pasted.numbers[row], pasted.indent.size + column_named(column)))
     }
   }
 }
