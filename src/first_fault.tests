@@ -1,12 +1,106 @@
 // Checks that a refusal names the first place at which a text can no longer become a well-drawn
-// plan. The model here keeps every kind of line that could come next, and never picks among them.
+// plan.
 import random
 import ./garden { Garden }
 import ./nursery
-import ./plan
-import ./plan_samples { verdict_on }
-import ./samples
+import ./plan { read, write }
+import ./plan_samples { NarrowLength, paste, random_lines, verdict_on }
+import ./samples { SmallLength }
 
+// ### Examples
+
+test "a misdrawn plan is refused, with the place" {
+  expect read("") fails :blank
+  expect read(each("+", "+\n|\n+", "+--\n|\n+--")) fails :unexpected(1, 4)
+  expect read("+-+\n| |\n+-+") fails :unexpected(1, 2)
+  expect read("+--+") fails :stops_after(1)
+  expect read("+--+\n|  |") fails :stops_after(2)
+  expect read("+--+\n|  |\n+--+--+") fails :too_long(3, 1)
+  expect read("+--+\n|--|\n+--+") fails :unexpected(2, 2)
+  expect read("+--+\n|  +\n+--+") fails :unexpected(2, 4)
+  expect read("+--+\n|   |\n+--+") fails :too_long(2, 1)
+  expect read("+- +\n|  |\n+--+") fails :unexpected(1, 2)
+  expect read(" --+\n|  |\n+--+") fails :unexpected(1, 1)
+  expect read("   +\n|  |\n+--+") fails :misindented(2)
+  expect read("+--+--+\n|     |\n+--+") fails :unexpected(3, 7)
+  expect read("+--+\n|  |\n\n|  |\n+--+") fails :unexpected(4, 1)
+}
+
+test "a character of several bytes is named, and not its line's length" {
+  expect read("\u{feff}+--+\n|  |\n+--+") fails :unexpected(1, 1)
+  expect read("+--+\n|\u{ad} |\n+--+") fails :unexpected(2, 2)
+}
+
+test "blank lines count in a message" {
+  expect read("\n\n+--+\n\n|--|\n\n+--+") fails :unexpected(5, 2)
+  expect read("\n\n+--+\n\n+  |\n\n+--+") fails :unexpected(5, 4)
+  expect read("\n\n+--+\n\n|  |\n\n|  +") fails :unexpected(7, 1)
+  expect read("\n\n+--+\n\n\n\n|--+") fails :unexpected(7, 2)
+  expect read("\n\n+-\u{ad}+\n\n|  |\n\n+--+") fails :unexpected(3, 2)
+  expect read("\n\n+--+\n\n|   |\n\n+--+") fails :too_long(5, 3)
+}
+
+test "the indent counts in a message, and any more of it is a fault" {
+  expect read("\t +--+\n\t |  |\n\t  +--+") fails :unexpected(3, 3)
+  expect read("\t +--+\n\t \t|  |\n\t +--+") fails :unexpected(2, 3)
+  expect read("+--+\n    |  |\n    +--+") fails :too_long(2, 1)
+  expect read("\t  --+\n\t |  |\n\t +--+") fails :unexpected(1, 3)
+  expect read("\u{c}+--+\n\u{c}|  |\n\u{c}+--+") fails :unexpected(1, 1)
+  expect read("  >> +--+\n  >> |  |\n  >> +--+") fails :unexpected(1, 3)
+}
+
+// ### One wrong character
+
+// The column that's named for a wrong character, given its offset in the line. Either of the two
+// characters between posts is named by the first.
+fn column_named(offset: Int) -> Int {
+  if offset % 3 == 2 { offset } else { offset + 1 }
+}
+
+test "a wrong character is reported where it is" (
+  width: SmallLength,
+  height: SmallLength,
+  seed: Int,
+  pick: u16,
+) {
+  garden = Garden { width, height }
+  var lines = write(nursery.grow(garden, seed)).lines().map(line => copy line)
+  row = Int(pick) % lines.size
+  line = copy lines[row]
+  for column in 0..line.size {
+    for wrong in [" ", "x", "\u{ad}", "│"] {
+      lines[row] = line[..column] + wrong + line[column + 1..]
+
+      // A blank in place of a bar is a loop or a gate.
+      if wrong == " " and line[column] is ' ' | '|' { continue }
+
+      expect verdict_on(lines.join("\n")) == :misdrawn(:unexpected(row + 1, column_named(column)))
+    }
+  }
+}
+
+test "a wrong character in a pasted plan is reported where it is in the text" (
+  width: NarrowLength,
+  height: SmallLength,
+  seed: Int,
+) {
+  var rng = random.new(seed)
+  var lines = random_lines(width, height, edit rng)
+  row = rng.below(lines.size)
+  line = lines[row].pad_end(3 * width + 1)
+  for column in 0..line.size {
+    for wrong in ["x", ">", "│"] {
+      lines[row] = line[..column] + wrong + line[column + 1..]
+      pasted = paste(lines, edit rng)
+      expect verdict_on(pasted.text)
+        == :misdrawn(:unexpected(pasted.numbers[row], pasted.indent.size + column_named(column)))
+    }
+  }
+}
+
+// ### Any damage
+
+// The model keeps every kind of line that could come next, and never picks among them.
 data Shape { has_posts: Bool, width: Int }
 
 // Where the marks stop being a line of this shape, counting from 0.
@@ -106,7 +200,7 @@ test "a damaged plan is refused at its first fault, as in the model" (
   maze = nursery.grow(garden, seed).with_gates(samples.random_gates(garden, seed))
   for _ in 0..20 {
     indent = ["", "", "  ", "\t"][rng.below(4)]
-    var lines = plan.write(maze).lines().map(line => indent + line)
+    var lines = write(maze).lines().map(line => indent + line)
     for _ in 0..rng.below(4) { slip(edit lines, edit rng) }
 
     endings = ["\n", " \r\n", "\n\n", "\n \n\n"]
