@@ -56,8 +56,7 @@ test "a plan that isn't a maze is refused" with scenarios {
     ) == refusal("not a maze: cell 3 of row 2 is sealed off from the first cell")
     expect run_command(command, input: "+--+--+\n      |\n+  +  +\n|\n+--+--+\n")
       == refusal("not a maze: there's a loop through cell 2 of row 2")
-    expect run_command(command, input: "+  +--+\n|     |\n+--+ -+\n")
-      == refusal("not a plan: line 3, column 5: expected a grid of +, -- and |")
+    expect run_command(command, input: "+  +--+\n|     |\n+--+ -+\n") == unexpected_at(3, 5)
   })
 }
 
@@ -217,6 +216,16 @@ test "every named gate is opened or the command is refused, however the names ar
   })
 }
 
+fn unexpected_at(line: Int, column: Int) -> CommandResult {
+  refusal("not a plan: line {line}, column {column}: expected a grid of +, -- and |")
+}
+
+fn misindented_at(line: Int) -> CommandResult {
+  refusal(
+    "not a plan: line {line} doesn't begin with the same spaces and tabs as the plan's first line"
+  )
+}
+
 const too_large = "a garden can have at most 4,000,000 cells"
 
 test "letters that aren't an inscription are refused" with scenarios {
@@ -285,7 +294,7 @@ test "pasted text is read as it looks" with scenarios {
     expect run_command("decode", input: unbroken("{mark}FDPN_rjyp_\n"))
       == CommandResult { stdout: sample }
     expect run_command("draw", input: unbroken("{mark}+--+--+\n|_____x\n+--+--+\n"))
-      == refusal("not a plan: line 2, column 7: expected a grid of +, -- and |")
+      == unexpected_at(2, 7)
   })
 }
 
@@ -299,13 +308,12 @@ test "any other mark, character outside ASCII or stray byte is refused" with sce
           == refusal("not an inscription: it should have only the letters A to Z")
       }
 
-      for (text, place) in [
-        (concat([mark, stray, "+--+\n|  |\n+--+\n"]), "line 1, column 1"),
-        (concat(["+--+\n", stray, "|  |\n+--+\n"]), "line 2, column 1"),
-        (concat([unbroken("+--+\n|__"), stray, "\n+--+\n"]), "line 2, column 4"),
+      for (text, line, column) in [
+        (concat([mark, stray, "+--+\n|  |\n+--+\n"]), 1, 1),
+        (concat(["+--+\n", stray, "|  |\n+--+\n"]), 2, 1),
+        (concat([unbroken("+--+\n|__"), stray, "\n+--+\n"]), 2, 4),
       ] {
-        expect run_command("draw", input: text)
-          == refusal("not a plan: {place}: expected a grid of +, -- and |")
+        expect run_command("draw", input: text) == unexpected_at(line, column)
       }
     }
   )
@@ -355,32 +363,39 @@ test "a double-spaced plan is read, and its faults are found in the text" with s
 test "after a blank line, a refusal names the first place that's wrong" with scenarios {
   command = each("draw", "encode")
   with_tool(
-    () => for (text, place) in [
-      ("+--+--+\n\n|  ---|\n\n+--+--+\n", "line 3, column 4"),
-      ("+--+\n\n   +\n\n+--+\n", "line 3, column 4"),
-      ("+--+--+\n\n|  ---|\n+--+--+\n", "line 3, column 4"),
-      ("+--+\n|  |\n\n|  |\n+--+\n", "line 4, column 1"),
+    () => for (text, line, column) in [
+      ("+--+--+\n\n|  ---|\n\n+--+--+\n", 3, 4),
+      ("+--+\n\n   +\n\n+--+\n", 3, 4),
+      ("+--+--+\n\n|  ---|\n+--+--+\n", 3, 4),
+      ("+--+\n|  |\n\n|  |\n+--+\n", 4, 1),
     ] {
-      expect run_command(command, input: text)
-        == refusal("not a plan: {place}: expected a grid of +, -- and |")
+      expect run_command(command, input: text) == unexpected_at(line, column)
     }
   )
 }
 
+fn grown(options: Str) -> Text { run_command("grow 6 4 {options}").stdout }
+
 test "a damaged plan that's the exact text of another maze is still accepted" with scenarios {
   with_tool(() => {
     lines = sample.lines()
-    grown = ["1 --gates N1,S6", "2 --gates N1,S6", "2", "6", "7 --gates W2"].map(
-      options => run_command("grow 6 4 --seed {options}").stdout
-    )
+    cut_short = lines[..7].join("\n")
+    no_top_row = lines[2..].join("\n")
+    no_east_column = grown("--seed 2").lines().map(line => line[..16]).join("\n")
+    no_last_bar = sample.replace(lines[3], lines[3][..18])
+    west_gated = grown("--seed 7 --gates W2")
+    no_leading_spaces = west_gated.lines().map(line => line.trim_start()).join("\n")
+    whole = grown("--seed 6")
+    double_spaced_with_a_line_lost = (whole.lines()[..1] + whole.lines()[2..]).join("\n\n")
+    two_plans = grown("--seed 1 --gates N1,S6") + "\n" + grown("--seed 2 --gates N1,S6")
     for (damaged, letters) in [
-      (lines[..7].join("\n"), "AFCCZOZAPZY"),
-      (lines[2..].join("\n"), "AFCEXPRCJFP"),
-      (grown[2].lines().map(line => line[..16]).join("\n"), "AEDAKAWXUH"),
-      (sample.replace(lines[3], lines[3][..18]), "AFDAHHETZYD"),
-      (grown[4].lines().map(line => line.trim_start()).join("\n"), "AFDAGVLLUVE"),
-      ((grown[3].lines()[..1] + grown[3].lines()[2..]).join("\n\n"), "AFDBALFUJWCA"),
-      ("{grown[0]}\n{grown[1]}", "AFIDCPZNVOYQVHAFRZGCJNM"),
+      (cut_short, "AFCCZOZAPZY"),
+      (no_top_row, "AFCEXPRCJFP"),
+      (no_east_column, "AEDAKAWXUH"),
+      (no_last_bar, "AFDAHHETZYD"),
+      (no_leading_spaces, "AFDAGVLLUVE"),
+      (double_spaced_with_a_line_lost, "AFDBALFUJWCA"),
+      (two_plans, "AFIDCPZNVOYQVHAFRZGCJNM"),
     ] {
       expect run_command("encode", input: damaged) == CommandResult { stdout: "{letters}\n" }
     }
@@ -395,17 +410,16 @@ test "a common slip is refused with its place" with scenarios {
   command = each("draw", "encode")
   lines = sample.lines()
   with_tool(() => {
-    for (text, place) in [
-      ("My maze:\n{sample}", "line 1, column 1"),
-      (indented(sample, "> "), "line 1, column 1"),
-      ("{sample}Thanks\n", "line 10, column 1"),
-      ("+{sample[2..]}", "line 1, column 2"),
-      ("+--+--+\n|     |\n+--+\n", "line 3, column 7"),
-      ((lines[..3] + lines[4..]).join("\n"), "line 4, column 1"),
-      ((lines[..4] + lines[5..]).join("\n"), "line 5, column 1"),
+    for (text, line, column) in [
+      ("My maze:\n{sample}", 1, 1),
+      (indented(sample, "> "), 1, 1),
+      ("{sample}Thanks\n", 10, 1),
+      ("+{sample[2..]}", 1, 2),
+      ("+--+--+\n|     |\n+--+\n", 3, 7),
+      ((lines[..3] + lines[4..]).join("\n"), 4, 1),
+      ((lines[..4] + lines[5..]).join("\n"), 5, 1),
     ] {
-      expect run_command(command, input: text)
-        == refusal("not a plan: {place}: expected a grid of +, -- and |")
+      expect run_command(command, input: text) == unexpected_at(line, column)
     }
 
     for ending in ["", "\n", "\n\n\n"] {
@@ -449,29 +463,17 @@ test "an indented plan is read" with scenarios {
 test "an indented plan's faults are found in the text, and its cells in the garden" with scenarios {
   command = each("draw", "encode")
   with_tool(
-    () => for (text, message) in [
-      (
-        "\n\n\t  +--+--+\n\n\t  |     x\n\n\t  +--+--+\n",
-        "not a plan: line 5, column 10: expected a grid of +, -- and |",
-      ),
-      (
-        "\n    +--+--+\n    |     |\n    +--+  +\n  |     |\n    +--+--+\n",
-        "not a plan: line 5 doesn't begin with the same spaces and tabs as the plan's first line",
-      ),
-      (
-        "  +--+\n  |xx|\n  +--+\nThanks\n",
-        "not a plan: line 4 doesn't begin with the same spaces and tabs as the plan's first line",
-      ),
+    () => for (text, expected) in [
+      ("\n\n\t  +--+--+\n\n\t  |     x\n\n\t  +--+--+\n", unexpected_at(5, 10)),
+      ("\n    +--+--+\n    |     |\n    +--+  +\n  |     |\n    +--+--+\n", misindented_at(5)),
+      ("  +--+\n  |xx|\n  +--+\nThanks\n", misindented_at(4)),
       (
         "\n   +--+--+--+\n\n   |        |\n\n   +  +--+--+\n\n   |     |  |\n\n   +--+--+--+\n\n",
-        "not a maze: cell 3 of row 2 is sealed off from the first cell",
+        refusal("not a maze: cell 3 of row 2 is sealed off from the first cell"),
       ),
-      (
-        "> +--+--+\n> |     |\n> +--+--+\n",
-        "not a plan: line 1, column 1: expected a grid of +, -- and |",
-      ),
+      ("> +--+--+\n> |     |\n> +--+--+\n", unexpected_at(1, 1)),
     ] {
-      expect run_command(command, input: text) == refusal(message)
+      expect run_command(command, input: text) == expected
     }
   )
 }
