@@ -20,11 +20,11 @@ test "every choice among a few places comes back, from a code of the least lengt
   }
 }
 
-test "so do scattered gates" (seed: Int) {
+test "scattered gates come back, from a code of the least length" (seed: Int) {
   check(samples.random_gates(garden.Garden { width: 300, height: 200 }, seed))
 }
 
-test "so do gates that are all at one end" {
+test "gates that are all at one end come back, from a code of the least length" {
   count = each(0, 1, 2, 5_000, 9_998, 9_999, 10_000)
   gates = List.filled_by(10_000, place => place < count)
   check(gates)

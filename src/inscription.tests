@@ -21,11 +21,15 @@ test "every small maze comes back, from an inscription of the least length" {
   for maze in samples.all_mazes(Garden { width: each(1..=3), height: each(1..=3) }) { check(maze) }
 }
 
-test "so does a grown maze" (width: SmallLength, height: SmallLength, seed: Int) {
+test "a grown maze comes back, from an inscription of the least length" (
+  width: SmallLength,
+  height: SmallLength,
+  seed: Int,
+) {
   check(nursery.grow(Garden { width, height }, seed))
 }
 
-test "so does a tiny maze with any gates at all" {
+test "a tiny maze with any gates at all comes back, from an inscription of the least length" {
   garden = Garden { width: each(1..=2), height: each(1..=3) }
   for maze in samples.all_mazes(garden) {
     for bits in 0..1 << garden.place_count() {
@@ -34,7 +38,11 @@ test "so does a tiny maze with any gates at all" {
   }
 }
 
-test "so does a grown maze with gates" (width: SmallLength, height: SmallLength, seed: Int) {
+test "a grown maze with gates comes back, from an inscription of the least length" (
+  width: SmallLength,
+  height: SmallLength,
+  seed: Int,
+) {
   garden = Garden { width, height }
   check(nursery.grow(garden, seed).with_gates(samples.random_gates(garden, seed)))
 }
@@ -72,7 +80,7 @@ fn ring_of(garden: Garden, x: Int, y: Int) -> Int {
   min(min(x, garden.width - 1 - x), min(y, garden.height - 1 - y))
 }
 
-test "so does a formal maze" {
+test "a formal maze comes back, from an inscription of the least length" {
   // Rings only make a maze in a square.
   pattern = each(Pattern.all)
   (width, height) = if pattern == :rings { (30, 30) } else { each((30, 30), (4, 200)) }
@@ -163,6 +171,18 @@ test "a vast garden with a short code is refused at once" {
   expect decode("{vast}HEDGE") fails :too_short
 }
 
+test "a vast corridor with the wrong code is refused at once" {
+  (width, height) = each((1, 4_000_000), (4_000_000, 1))
+  vast = spelled_header(Garden { width, height }, 0)
+  expect decode(vast) fails :too_short
+  expect decode("{vast}B") fails :miscopied
+
+  // After a width of 1, these letters make a gated header, for 4,000,000 by 8.
+  reason: Illegible = if width == 1 { :too_large } else { :too_long }
+  expect decode("{vast}HEDGE") fails reason
+  expect decode(spelled_header(Garden { width, height }, 8_000_002) + "HEDGE") fails :too_long
+}
+
 const carved_plan: [u8] = embed "../test/carved/thirty.plan"
 const carved_inscription: [u8] = embed "../test/carved/thirty.inscription"
 
@@ -171,8 +191,8 @@ test "an inscription that's already carved keeps its meaning" {
   expect decode(carved_inscription) == plan.read(carved_plan)
 }
 
-// The same goes for these. Each is given with the inscription of its walls alone.
-test "so does one with gates" {
+// If this fails, mend the code, and not the cases. Each has the inscription of its walls alone too.
+test "a gated inscription that's already carved keeps its meaning" {
   (inscription, walls, names) = each(
     ("AAADA", "AAA", "N1,E1,S1,W1"),
     ("AACAE", "ACA", "S1"),
@@ -185,16 +205,4 @@ test "so does one with gates" {
   ungated = decode(walls)
   maze = ungated.with_gates(gate_names.read(ungated.garden, names))
   expect decode(inscription) == maze and encode(maze) == inscription
-}
-
-test "so is a vast corridor with the wrong code" {
-  (width, height) = each((1, 4_000_000), (4_000_000, 1))
-  vast = spelled_header(Garden { width, height }, 0)
-  expect decode(vast) fails :too_short
-  expect decode("{vast}B") fails :miscopied
-
-  // After a width of 1, these letters make a gated header, for 4,000,000 by 8.
-  reason: Illegible = if width == 1 { :too_large } else { :too_long }
-  expect decode("{vast}HEDGE") fails reason
-  expect decode(spelled_header(Garden { width, height }, 8_000_002) + "HEDGE") fails :too_long
 }

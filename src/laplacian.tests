@@ -74,7 +74,7 @@ test "the probabilities match the plain version's to the last bit" (
   expect probabilities(maze) == plain.probabilities(maze)
 }
 
-test "so they do in a wider garden, however its width falls among the bands" {
+test "the probabilities match the plain version's, however a width falls among the bands" {
   maze = nursery.grow(Garden { width: each(15..=32), height: 5 }, 1)
   expect probabilities(maze) == plain.probabilities(maze)
 }
@@ -122,7 +122,7 @@ test "an impossible answer, or a probability that isn't a number, never reaches 
   expect update_scale(each(F64.nan(), F64.infinity(), -F64.infinity()), each(true, false)) is none
 }
 
-test "such an answer marks the inverse as spoiled for good, and changes nothing else" {
+test "an impossible answer or a NaN spoils the inverse for good, and changes nothing else" {
   (probability, is_open) = each((0.0, true), (1.0, false), (F64.nan(), true), (F64.nan(), false))
   var inverse = InverseLaplacian.new(Garden { width: 2, height: 2 })
   expected = InverseLaplacian { ..inverse, is_spoiled: true }
