@@ -1,15 +1,13 @@
 #!/bin/sh
-# Runs the built program on gated gardens, up to the longest outer hedge that there can be. If a
-# checksum differs, the format has changed: mend the code, and not the checksum.
+# Runs the built program on gated gardens, up to the longest outer hedge that there can be.
 set -e
+. "$(dirname "$0")/helpers.sh"
 
 # Takes the inscription's checksum, for the file `plan`.
 check() {
   "$PROGRAM" draw plan > picture
   if grep -q ' $' plan picture; then echo "a line ends in a blank"; exit 1; fi
-  "$PROGRAM" encode plan > inscription
-  [ "$(cksum < inscription)" = "$1" ] || { echo "expected $1, not $(cksum < inscription)"; exit 1; }
-  "$PROGRAM" decode inscription | cmp - plan
+  round_trip "$1"
 }
 
 # Takes a number of gates, the letters in the header and the checksum. The gates run down the west

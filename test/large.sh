@@ -1,14 +1,8 @@
 #!/bin/sh
 # Runs the built program on large gardens. The checksums are of inscriptions that the first, untuned
-# version wrote. If one differs, the format has changed: mend the code, and not the checksum.
+# version wrote.
 set -e
-
-# Takes the checksum of the inscription for the file `plan`.
-check() {
-  "$PROGRAM" encode plan > inscription
-  [ "$(cksum < inscription)" = "$1" ] || { echo "expected $1, not $(cksum < inscription)"; exit 1; }
-  "$PROGRAM" decode inscription | cmp - plan
-}
+. "$(dirname "$0")/helpers.sh"
 
 # Prints a maze of long corridors with few branches, from a depth-first walk.
 winding() {
@@ -37,9 +31,9 @@ winding() {
 }
 
 "$PROGRAM" grow 300 300 --seed 1 > plan
-check "3875885593 32060"
+round_trip "3875885593 32060"
 winding 400 200 > plan
-check "2213804122 28481"
+round_trip "2213804122 28481"
 STET_CORES=1 "$PROGRAM" decode inscription | cmp - plan
 "$PROGRAM" grow 37 9000 --seed 1 > plan
-check "1819797713 116741"
+round_trip "1819797713 116741"

@@ -1,6 +1,7 @@
 #!/bin/sh
 # Runs the built program on gardens at the limit of 4,000,000 cells, and on plans just past it.
 set -e
+. "$(dirname "$0")/helpers.sh"
 
 # Prints the plan of a comb, given its width and height.
 comb() {
@@ -20,43 +21,40 @@ pasted() {
   awk 'BEGIN { print "" } { print "\t  " $0; print "" }'
 }
 
-# Takes a width, a height and any filter for the plan.
+# Takes a name for the case, what the refusal has to say, and the program's arguments.
 refused() {
+  name=$1 expected=$2 status=0
+  shift 2
+  timeout 20 "$PROGRAM" "$@" > output 2> message || status=$?
+  if [ "$status" -ne 1 ] || [ -s output ] || ! grep -q "$expected" message; then
+    echo "$* ($name): expected $expected, but got exit $status, $(cat message)"
+    exit 1
+  fi
+}
+
+# Takes a width, a height and any filter for the plan.
+too_large() {
   comb "$1" "$2" | ${3:-cat} > plan
-  for command in draw encode; do
-    status=0
-    timeout 20 "$PROGRAM" "$command" plan > output 2> message || status=$?
-    if [ "$status" -ne 1 ] || [ -s output ] || ! grep -q 4,000,000 message; then
-      echo "$command of $1 by $2 wasn't refused for its size: exit $status, $(cat message)"
-      exit 1
-    fi
-  done
+  for command in draw encode; do refused "$1 by $2" 4,000,000 "$command" plan; done
 }
 
 # Takes a sed script that makes a slip in the file `plan`, and what the refusal has to say.
 slipped() {
-  status=0
-  sed "$1" plan | timeout 20 "$PROGRAM" encode > output 2> message || status=$?
-  if [ "$status" -ne 1 ] || [ -s output ] || ! grep -q "$2" message; then
-    echo "after $1, expected $2: exit $status, $(cat message)"
-    exit 1
-  fi
+  sed "$1" plan | refused "after $1" "$2" encode
 }
 
 # Takes a width, a height and the inscription's checksum, from before there was a limit.
 accepted() {
   "$PROGRAM" grow "$1" "$2" --seed 1 > plan
   "$PROGRAM" draw plan > /dev/null
-  "$PROGRAM" encode plan > inscription
-  [ "$(cksum < inscription)" = "$3" ] || { echo "expected $3, not $(cksum < inscription)"; exit 1; }
-  "$PROGRAM" decode inscription | cmp - plan
+  round_trip "$3"
   pasted < plan | "$PROGRAM" encode | cmp - inscription
 }
 
-refused 2001 2000
-refused 1 4000001
-refused 4000001 1
-refused 1 4000001 pasted
+too_large 2001 2000
+too_large 1 4000001
+too_large 4000001 1
+too_large 1 4000001 pasted
 
 # The size is reported before a fault in the drawing.
 comb 2001 2000 > plan
