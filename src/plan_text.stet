@@ -37,6 +37,8 @@ pub data Line {
   marks: [u8],
 }
 
+fn Line.trimmed(self) -> Line { Line { ..self, marks: @marks.trim_end() } }
+
 // Whether a plan's line should have posts, or else cells. They come by turns.
 pub fn has_posts(index: Size) -> Bool { index % 2 == 0 }
 
@@ -88,7 +90,7 @@ fn indent_of(text: [u8]) -> [u8] {
   blanks[..size]
 }
 
-pub fn Reader.first_line(take self) -> Line { @next_line(0) }
+pub fn Reader.first_line(take self) -> Line { @next_line(0).trimmed() }
 
 // The number of lines to judge a plan's size by. It's exact for a text that's well drawn. Fails at
 // the first line that lacks the indent.
@@ -98,7 +100,7 @@ pub fn Reader.line_count(take self) -> Size {
 
 // Shows `visit` each of the plan's lines, and returns the last.
 pub fn Reader.each_line(take self, visit: fn(Line) fails Misdrawn) -> Line {
-  @walk(blanks => blanks.is_read, visit)
+  @walk(blanks => blanks.is_read, line => visit(line.trimmed())).trimmed()
 }
 
 fn Reader.walk(edit self, is_line: fn(Blanks) -> Bool, visit: fn(Line) fails Misdrawn) -> Line {
@@ -121,14 +123,14 @@ fn Reader.walk(edit self, is_line: fn(Blanks) -> Bool, visit: fn(Line) fails Mis
   line
 }
 
-// Passes the line that starts here.
+// Passes the line that starts here. It's left untrimmed, since counting has no need of that.
 fn Reader.next_line(edit self, index: Size) -> Line {
   (line, rest) = @rest.cut('\n')
   number = @breaks_passed + 1
   @rest = rest else []
   if rest is not none { @breaks_passed += 1 }
   marks = line.strip_prefix(@indent) else fail Misdrawn.misindented(number)
-  Line { number, index, indent_size: @indent.size, marks: marks.trim_end() }
+  Line { number, index, indent_size: @indent.size, marks }
 }
 
 // Returns whether there were any.
