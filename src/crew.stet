@@ -78,9 +78,7 @@ fn take_snapshots_with_crew(garden: Garden, slots: Slots, stops: [Size]) -> List
 
   start = stops.last() else return []
   var crew = Crew.new(garden, slots, start), snapshots = List<Conductances>()
-  for at, stop in stops {
-    invariant crew.slots == slots and crew.start == start and snapshots.size == at
-
+  for stop in stops {
     var has_reached_stop = false
     while not has_reached_stop {
       decreases if has_reached_stop { 0 } else { crew.current.run.first_cell + 1 }

@@ -200,7 +200,6 @@ proof fn keeps_way_out(decided: Layout, is_open: Bool, cell: Int, column: Int) {
 
   (after, x) = (decided.then(is_open), next_column(decided))
   frontier_moves(decided, is_open)
-  groups_after(decided, is_open, cell)
   if is_live(after, column) and cell_in(after, column) == cell_in(decided, column) {
     // The wall leaves the cell's way out alone.
     prove reaches(after, cell, column)
@@ -212,8 +211,6 @@ proof fn keeps_way_out(decided: Layout, is_open: Bool, cell: Int, column: Int) {
     hedge_keeps_in(decided)
     prove every other in 0..decided.garden.width {
       if other != column and are_joined(decided, column, other) { reaches(after, cell, other) }
-    } by {
-      groups_after(decided, is_open, cell_in(decided, other))
     }
   }
 }
@@ -221,8 +218,6 @@ proof fn keeps_way_out(decided: Layout, is_open: Bool, cell: Int, column: Int) {
 proof fn ends_as_maze(decided: Layout) {
   require is_viable(decided), decided.is_complete()
   claim decided.is_maze()
-
-  prove newest_column(decided) == decided.garden.width - 1
 
   layout.groups_tell_a_maze(decided)
 }
@@ -265,7 +260,6 @@ proof fn last_way_out(decided: Layout, position: Int) {
 
   claim is_clear_of(decided, cell, position)
 
-  own_column = next_column(decided) - decided.openings.size % 2
   if position / 2 > newest(decided) { new_cell_is_alone(decided, position / 2) }
 
   earlier = layout.cell_before(decided.garden, position)
@@ -273,7 +267,6 @@ proof fn last_way_out(decided: Layout, position: Int) {
     new_cell_is_alone(decided, earlier)
   } else if position > decided.openings.size and layout.is_inner(decided.garden, position) {
     undecided_wall_is_live(decided, position)
-    prove not are_joined(decided, own_column, column_of(decided, earlier))
   }
 }
 
